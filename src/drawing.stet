@@ -1,0 +1,83 @@
+// Reads a part that's drawn as layers of `#` and `.`.
+import ./grid { Grid }
+import ./space { Bounds, Point }
+
+// The mold box reaches this far past the drawing on every side. So the drawing's first cube is at
+// (1, 1, 1), and a cube's place is its column, row and layer as a person would count them.
+const wall = 1
+
+// Says of each cube in the mold box whether it belongs to the part.
+pub type Part = Grid<Bool>
+
+pub type Mistake =
+  | unknown_character(line: Int, column: Int)
+  | uneven_row(line: Int, found: Int, expected: Int)
+  | uneven_layer(line: Int, found: Int, expected: Int)
+  | no_cubes
+
+pub fn Mistake.message(self) -> Text {
+  match self {
+    :unknown_character(line, column) => "line {line}, column {column}: expected # or ."
+    :uneven_row(line, found, expected) =>
+      "line {line}: this row is {found} wide, but the first row is {expected} wide"
+    :uneven_layer(line, found, expected) => "line {line}: this layer has {found.with_noun("row", "rows")}, but the first layer has {expected}"
+    :no_cubes => "the drawing has no cubes (draw each one as #)"
+  }
+}
+
+data Row { line: Int, cells: List<u8> }
+
+// Splits the text at blank lines. A `;` begins a comment, and a line that's only a comment
+// doesn't end a layer.
+fn read_layers(text: [u8]) -> List<List<Row>> {
+  var layers = List<List<Row>>(), is_in_layer = false, line = 0
+  for characters in (text.strip_prefix("\u{feff}") else text).split('\n') {
+    line += 1
+    (drawn, comment) = characters.cut(';')
+    cells = drawn.trim_end()
+    if cells.is_empty() {
+      if comment is none { is_in_layer = false }
+      continue
+    }
+
+    if cells.find_where(cell => cell is not '#' | '.') is some(index) {
+      fail Mistake.unknown_character(line, index + 1)
+    }
+
+    if not is_in_layer { layers.push([]) }
+    is_in_layer = true
+    layers[layers.size - 1].push(Row { line, cells })
+  }
+
+  layers
+}
+
+// Returns the mold box for layers that all have the shape of the first.
+fn measure(layers: [List<Row>]) -> Bounds {
+  if not layers.any(rows => rows.any(row => row.cells.has('#'))) { fail Mistake.no_cubes }
+  width = layers[0][0].cells.size
+  depth = layers[0].size
+  for rows in layers {
+    if rows.first_where(row => row.cells.size != width) is some(uneven) {
+      fail Mistake.uneven_row(uneven.line, uneven.cells.size, width)
+    }
+
+    if rows.size != depth { fail Mistake.uneven_layer(rows[0].line, rows.size, depth) }
+  }
+
+  Bounds { x: width + 2 * wall, y: depth + 2 * wall, z: layers.size + 2 * wall }
+}
+
+pub fn parse(text: [u8]) -> Part {
+  layers = read_layers(text)
+  var part = Grid.filled(measure(layers), false)
+  for z, rows in layers {
+    for y, row in rows {
+      for x, cell in row.cells {
+        part.set(Point { x: x + wall, y: y + wall, z: z + wall }, cell == '#')
+      }
+    }
+  }
+
+  part
+}

@@ -1,0 +1,47 @@
+import tasks
+
+fn cubes_of(text: Str) -> List<(Int, Int, Int)> {
+  part = parse(text)
+  part.bounds.cubes().filter(cube => part.at(cube)).map(cube => (cube.x, cube.y, cube.z))
+}
+
+fn complaint(text: [u8]) -> Text {
+  _ = parse(text) catch mistake { return mistake.message() }
+  "accepted"
+}
+
+test "a cube's place is its column, row and layer, inside a wall" {
+  text = "..#\n...\n\n...\n#.."
+  expect cubes_of(text) == [(3, 1, 1), (1, 2, 2)]
+  expect parse(text).bounds == Bounds { x: 5, y: 4, z: 4 }
+}
+
+test "comments, extra blank lines and an editor's habits change nothing" {
+  text = each(
+    "#\n.\n\n.\n#\n",
+    "\n\n#\n.\n \n\n.\n#\n\n",
+    "\u{feff}#\r\n.\r\n\r\n.\r\n#\r\n",
+    "; a step\n#  ; café\n; still layer 1\n.\n\n; layer 2\n.\t\n#",
+  )
+  expect cubes_of(text) == [(1, 1, 1), (1, 2, 2)]
+}
+
+test "a mistake is named with its line" {
+  expect complaint("##\n#x") == "line 2, column 2: expected # or ."
+  expect complaint(" #") == "line 1, column 1: expected # or ."
+  expect complaint(['#', 0xff]) == "line 1, column 2: expected # or ."
+  expect complaint("##\n\n###") == "line 3: this row is 3 wide, but the first row is 2 wide"
+  expect complaint("#\n#\n\n#") == "line 4: this layer has 1 row, but the first layer has 2"
+  expect complaint(each("", "\n", "; #", "..\n.."))
+    == "the drawing has no cubes (draw each one as #)"
+}
+
+test "damaged input is read or refused, and never panics or hangs" (position: u16, new_byte: u8?) {
+  var input = copy "; a step\n##\n#.\n\n#. ; top\n..\n".bytes
+  index = Int(position) % input.size
+  if new_byte is some(byte) { input[index] = byte } else { input.truncate(index) }
+  _ = tasks.isolated(
+    limits: tasks.Limits { cpu: :total(1s), memory: 1 << 28 },
+    () => complaint(input),
+  )
+}

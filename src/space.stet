@@ -1,0 +1,88 @@
+// Cubes, the directions in which they slide, and boxes of them.
+
+pub table Axis | plus: Direction | minus: Direction {
+  x            | :right          | :left
+  y            | :front          | :back
+  z            | :up             | :down
+}
+
+pub table Direction | label: Str {
+  right             | "+x"
+  left              | "-x"
+  front             | "+y"
+  back              | "-y"
+  up                | "+z"
+  down              | "-z"
+}
+
+// The place of a unit cube.
+pub data Point { x: Int, y: Int, z: Int }
+
+pub fn Point.moved(self, direction: Direction, steps: Int) -> Point {
+  match direction {
+    :right => Point { ..self, x: @x + steps }
+    :left => Point { ..self, x: @x - steps }
+    :front => Point { ..self, y: @y + steps }
+    :back => Point { ..self, y: @y - steps }
+    :up => Point { ..self, z: @z + steps }
+    :down => Point { ..self, z: @z - steps }
+  }
+}
+
+pub type Length = Int where it >= 1
+
+// A box of cubes that has one corner at (0, 0, 0), and these lengths.
+pub data Bounds { x: Length, y: Length, z: Length }
+
+pub fn Bounds.has(self, cube: Point) -> Bool {
+  0 <= cube.x < @x and 0 <= cube.y < @y and 0 <= cube.z < @z
+}
+
+pub fn Bounds.length(self, axis: Axis) -> Length {
+  match axis {
+    :x => @x
+    :y => @y
+    :z => @z
+  }
+}
+
+// Every cube, in the order that a drawing has them: by layer, then by row, then from the left.
+pub fn Bounds.cubes(self) -> Block {
+  Block.between(Point { x: 0, y: 0, z: 0 }, Point { x: @x - 1, y: @y - 1, z: @z - 1 })
+}
+
+// The outermost cubes on one side. Each column that runs in that direction ends in one of them.
+pub fn Bounds.face(self, side: Direction) -> Block {
+  var low = Point { x: 0, y: 0, z: 0 }, high = Point { x: @x - 1, y: @y - 1, z: @z - 1 }
+  match side {
+    :right => low.x = high.x
+    :left => high.x = 0
+    :front => low.y = high.y
+    :back => high.y = 0
+    :up => low.z = high.z
+    :down => high.z = 0
+  }
+
+  Block.between(low, high)
+}
+
+// Visits the cubes from one corner to the opposite one, including both.
+pub type Block { low: Point, high: Point, upcoming: Point }
+
+fn Block.between(low: Point, high: Point) -> Block { Block { low, high, upcoming: low } }
+
+pub Block is Iterator {
+  fn next(edit self) -> Point? {
+    cube = @upcoming
+    if cube.z > @high.z { return none }
+    @upcoming = if cube.x < @high.x {
+      Point { ..cube, x: cube.x + 1 }
+    } else if cube.y < @high.y {
+      Point { x: @low.x, y: cube.y + 1, z: cube.z }
+    } else {
+      Point { ..@low, z: cube.z + 1 }
+    }
+
+    cube
+  }
+}
