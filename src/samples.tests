@@ -1,0 +1,36 @@
+// Parts and plain definitions that several modules' tests share.
+import random
+import ./drawing { Part }
+import ./space { Direction, Point }
+
+// Open at the top.
+pub const cup = "###\n###\n###\n\n###\n#.#\n###\n"
+
+// A hollow cube.
+pub const sealed = "###\n###\n###\n\n###\n#.#\n###\n\n###\n###\n###\n"
+
+pub type Width = Int where 1 <= it <= 7
+pub type Tenths = Int where 1 <= it <= 9
+
+// Cubes scattered at random.
+pub data Scatter { x: Width, y: Width, z: Width, density: Tenths, seed: u32 }
+
+pub fn Scatter.drawing(self) -> Text {
+  var rng = random.new(@seed), text = ""
+  one_cube = rng.below(@x * @y * @z)  // A part can't be empty.
+  for index in 0..@x * @y * @z {
+    text.push(if index == one_cube or rng.below(10) < @density { '#' } else { '.' })
+    if (index + 1) % @x == 0 { text.push('\n') }
+    if (index + 1) % (@x * @y) == 0 { text.push('\n') }
+  }
+
+  text
+}
+
+pub fn Scatter.part(self) -> Part { drawing.parse(@drawing()) }
+
+// Whether a cube could leave the box in this direction, if only the part were there.
+pub fn sees_out(part: Part, cube: Point, direction: Direction) -> Bool {
+  if not part.bounds.has(cube) { return true }
+  not part.at(cube) and sees_out(part, cube.moved(direction, 1), direction)
+}
