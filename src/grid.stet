@@ -1,7 +1,7 @@
 import ./space { Bounds, Point }
 
 // One value for each cube in a box.
-pub type Grid<T: Plain> { pub readonly bounds: Bounds, values: List<T> }
+pub type Grid<T: Plain + Equal> { pub readonly bounds: Bounds, values: List<T> }
   claim @values.size == @bounds.x * @bounds.y * @bounds.z
 
 fn index_of(bounds: Bounds, cube: Point) -> Int { (cube.z * bounds.y + cube.y) * bounds.x + cube.x }
@@ -21,3 +21,14 @@ pub fn Grid.set(edit self, cube: Point, value: T) {
 
   @values[index_of(@bounds, cube)] = value
 }
+
+pub fn Grid.set_all(edit self, cubes: [Point], value: T) {
+  for cube in cubes { @set(cube, value) }
+}
+
+pub fn Grid.map<T: Plain + Equal, U: Plain + Equal>(self, convert: fn(T) -> U) -> Grid<U> {
+  Grid { bounds: @bounds, values: @values.map(convert) }
+}
+
+// How many cubes have this value.
+pub fn Grid.count(self, wanted: T) -> Int { @values.count(value => value == wanted) }

@@ -1,9 +1,8 @@
 import cli
 import io
 import system
-import ./columns
 import ./drawing
-import ./space { Axis }
+import ./plans
 
 // Finds how a part made of cubes can leave a two-piece mold. Draw the part in layers from the
 // bottom up, with # for a cube, . for none, and a blank line between layers.
@@ -21,9 +20,11 @@ fn main() -> u8 {
   options = cli.read<Options>("mold-check") catch e { return cli.report(e) }
   text = io.reader_or_stdin(options.file?.path()).read_all() catch e { return complain(2, "{e}") }
   part = drawing.parse(text) catch mistake { return complain(2, mistake.message()) }
-  for axis in Axis.all {
-    Console.print("{axis.name}: {columns.divide(part, axis).gap_count.with_noun("gap", "gaps")}")
+  survey = plans.survey(part, [:z, :y, :x])
+  for plan in survey.tried {
+    Console.print("{plan.axis.name}: {plan.gap_count} trapped, {plan.mold.filling()} to fill")
   }
 
+  Console.print("best: {survey.chosen().axis.name}")
   0
 }

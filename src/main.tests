@@ -8,7 +8,10 @@ fn with_tool(scene: fn()) {
 
 test "the part comes from a file or from standard input" with scenarios {
   with_tool(() => {
-    expected = CommandResult { stdout: "x: 1 gap\ny: 1 gap\nz: 0 gaps\n" }
+    expected = CommandResult {
+      stdout: "z: 0 trapped, 0 to fill\ny: 1 trapped, 1 to fill\nx: 1 trapped, 1 to fill\nbest: z\n",
+    }
+
     expect run_command("cup") == expected
     expect run_command("", input: samples.cup) == expected
     expect run_command("-", input: samples.cup) == expected

@@ -1,0 +1,34 @@
+// Makes a plan for each axis that the mold might open along, and chooses among them.
+import ./columns
+import ./drawing { Part }
+import ./mold { Mold }
+import ./space { Axis }
+
+// The first two pieces of a plan's mold are its halves, plus and then minus.
+pub const half_count = 2
+
+pub data Plan { axis: Axis, mold: Mold, gap_count: Int, trapped_cubes: Int }
+
+pub type Axes = List<Axis> where it.size > 0
+
+pub data Survey { tried: List<Plan>, chosen_at: Int }
+
+pub fn Survey.chosen(self) -> read Plan { @tried[@chosen_at] }
+
+fn plan_along(part: Part, axis: Axis) -> Plan {
+  division = columns.divide(part, axis)
+  var mold = Mold.around(part)
+  if not mold.try_pull(division.plus_half, axis.plus)
+      or not mold.try_pull(division.minus_half, axis.minus) {
+    panic("a half only has the ends of columns, so nothing can be in its way")
+  }
+
+  Plan { axis, mold, gap_count: division.gap_count, trapped_cubes: division.trapped.size }
+}
+
+// A tie goes to the axis that's listed first.
+pub fn survey(part: Part, axes: Axes) -> Survey {
+  tried = axes.map(axis => plan_along(part, axis))
+  chosen_at = tried.find_min_by(plan => plan.mold.filling()) else panic("there's always an axis")
+  Survey { tried, chosen_at }
+}
