@@ -9,7 +9,7 @@ fn with_tool(scene: fn()) {
 test "the part comes from a file or from standard input" with scenarios {
   with_tool(() => {
     expected = CommandResult {
-      stdout: "z: 0 trapped, 0 to fill\ny: 1 trapped, 1 to fill\nx: 1 trapped, 1 to fill\nbest: z\n",
+      stdout: "z: 0 trapped, 0 to fill\ny: 1 trapped, 0 to fill\nx: 1 trapped, 0 to fill\nbest: z\n",
     }
 
     expect run_command("cup") == expected

@@ -1,6 +1,7 @@
 // Makes a plan for each axis that the mold might open along, and chooses among them.
 import ./columns
 import ./drawing { Part }
+import ./inserts
 import ./mold { Mold }
 import ./space { Axis }
 
@@ -8,6 +9,8 @@ import ./space { Axis }
 pub const half_count = 2
 
 pub data Plan { axis: Axis, mold: Mold, gap_count: Int, trapped_cubes: Int }
+
+pub fn Plan.insert_count(self) -> Int { @mold.pulls.size - half_count }
 
 pub type Axes = List<Axis> where it.size > 0
 
@@ -23,12 +26,16 @@ fn plan_along(part: Part, axis: Axis) -> Plan {
     panic("a half only has the ends of columns, so nothing can be in its way")
   }
 
+  inserts.add_all(edit mold, axis)
   Plan { axis, mold, gap_count: division.gap_count, trapped_cubes: division.trapped.size }
 }
+
+// Filling changes the part, so it counts first, however many inserts it takes to avoid.
+fn Plan.cost(self) -> (Int, Int, Int) { (@mold.filling(), @insert_count(), @trapped_cubes) }
 
 // A tie goes to the axis that's listed first.
 pub fn survey(part: Part, axes: Axes) -> Survey {
   tried = axes.map(axis => plan_along(part, axis))
-  chosen_at = tried.find_min_by(plan => plan.mold.filling()) else panic("there's always an axis")
+  chosen_at = tried.find_min_by(plan => plan.cost()) else panic("there's always an axis")
   Survey { tried, chosen_at }
 }

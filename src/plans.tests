@@ -1,5 +1,5 @@
-import ./samples { Scatter }
-import ./space { Point }
+import ./samples { Scatter, sees_out }
+import ./space { Direction, Point }
 
 fn survey_of(text: Str) -> Survey { survey(drawing.parse(text), [:z, :y, :x]) }
 
@@ -24,6 +24,55 @@ fn expect_it_comes_apart(part: Part, mold: Mold) {
   }
 }
 
+// Grows a solid from one cube, and looks at whether it takes in the rest.
+fn is_one_solid(cubes: [Point]) -> Bool {
+  var joined: List<Point> = [cubes.first() else return false], rest = Set.of(cubes[1..])
+  while joined.pop() is some(cube) {
+    for neighbor in Direction.all.map(direction => cube.moved(direction, 1)) {
+      if rest.has(neighbor) {
+        _ = rest.swap_remove(neighbor)
+        joined.push(neighbor)
+      }
+    }
+  }
+
+  rest.is_empty()
+}
+
+fn expect_a_sound_plan(part: Part, plan: Plan) {
+  Plan { axis, mold, .. } = plan
+  expect_it_comes_apart(part, mold)
+  expect mold.pulls[..2] == [axis.plus, axis.minus]
+  for turn, direction in mold.pulls {
+    piece = cubes_of(mold, turn)
+    expect is_one_solid(piece)
+    if turn < 2 { continue }
+    expect direction != axis.plus and direction != axis.minus
+    expect not piece.any(
+      cube => sees_out(part, cube, axis.plus) or sees_out(part, cube, axis.minus)
+    )
+  }
+}
+
+fn expect_only_hidden_cubes_filled(part: Part, mold: Mold) {
+  for cube in part.bounds.cubes() {
+    is_hidden = not part.at(cube) and not Direction.all.any(way => sees_out(part, cube, way))
+    expect is_hidden == (mold.owners.at(cube) is :filling)
+  }
+}
+
+// The direction and the size of each insert, when the mold opens upward.
+fn inserts_of(text: Str) -> List<(Direction, Int)> {
+  part = drawing.parse(text)
+  plan = plan_along(part, :z)
+  expect_a_sound_plan(part, plan)
+  expect_only_hidden_cubes_filled(part, plan.mold)
+  List.filled_by(
+    plan.insert_count(),
+    at => (plan.mold.pulls[at + 2], cubes_of(plan.mold, at + 2).size),
+  )
+}
+
 test "a cup is molded along its own axis, whichever way it's turned" {
   expect survey_of(samples.cup).chosen().axis == :z
   expect survey_of("###\n###\n\n###\n#.#\n\n###\n###").chosen().axis == :y
@@ -34,12 +83,35 @@ test "a sealed hollow has to be filled" {
   expect survey_of(samples.sealed).tried.map(plan => plan.mold.filling()) == [1, 1, 1]
 }
 
-test "every plan comes apart, and the chosen one needs the least filling" (scatter: Scatter) {
+test "a groove all around takes two inserts" {
+  spool = "###\n###\n###\n\n...\n.#.\n...\n\n###\n###\n###"
+  expect inserts_of(spool) == [(:right, 7), (:left, 1)]
+}
+
+test "each pocket leaves by the side that takes it whole" {
+  pockets = "#####\n#####\n#####\n\n.#...\n.#.##\n#####\n\n#####\n#####\n#####"
+  expect inserts_of(pockets) == [(:back, 4), (:left, 2)]
+}
+
+test "a large insert waits for a small one that's in its way" {
+  roofed = "######\n######\n######\n\n######\n#.....\n######\n\n######\n####.#\n######"
+  expect inserts_of(roofed) == [(:right, 1), (:right, 3)]
+}
+
+test "inserts that block each other are cut apart" {
+  // A trench that's open to the right is roofed by a ring, and by an island inside the ring.
+  floor = "######\n".repeat(7)
+  trench = "######\n" + "#.....\n".repeat(5) + "######\n"
+  roof = "......\n.#####\n.#...#\n.#.#.#\n.#...#\n.#####\n......\n"
+  expect inserts_of([floor, trench, roof].join("\n")) == [(:right, 13), (:right, 1), (:right, 3)]
+}
+
+test "every plan is sound, and the chosen one needs the least filling" (scatter: Scatter) {
   part = scatter.part()
   found = survey(part, [:z, :y, :x])
   for plan in found.tried {
-    expect_it_comes_apart(part, plan.mold)
-    expect plan.mold.pulls[..2] == [plan.axis.plus, plan.axis.minus]
+    expect_a_sound_plan(part, plan)
+    expect_only_hidden_cubes_filled(part, plan.mold)
     expect found.chosen().mold.filling() <= plan.mold.filling()
   }
 }
