@@ -3,6 +3,7 @@ import io
 import system
 import ./drawing
 import ./plans
+import ./report
 
 // Finds how a part made of cubes can leave a two-piece mold. Draw the part in layers from the
 // bottom up, with # for a cube, . for none, and a blank line between layers.
@@ -21,10 +22,9 @@ fn main() -> u8 {
   text = io.reader_or_stdin(options.file?.path()).read_all() catch e { return complain(2, "{e}") }
   part = drawing.parse(text) catch mistake { return complain(2, mistake.message()) }
   survey = plans.survey(part, [:z, :y, :x])
-  for plan in survey.tried {
-    Console.print("{plan.axis.name}: {plan.gap_count} trapped, {plan.mold.filling()} to fill")
+  io.write_stdout(report.write(survey)) catch e {
+    return complain(3, "the output is incomplete: {e}")
   }
 
-  Console.print("best: {survey.chosen().axis.name}")
   0
 }

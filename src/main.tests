@@ -1,20 +1,27 @@
 // These tests run the real main on a simulated machine.
-import server/scenarios { CommandResult, run_command }
-import ./samples
+import server/scenarios { CommandResult, run_command, start_command }
+
+const die: Str = embed "../examples/die.txt"
+const die_report: Str = embed "../test/die.out"
 
 fn with_tool(scene: fn()) {
-  scenarios.run(main, autostart: false, files: [("cup", samples.cup)], scene)
+  scenarios.run(main, autostart: false, files: [("die", die)], scene)
 }
 
 test "the part comes from a file or from standard input" with scenarios {
   with_tool(() => {
-    expected = CommandResult {
-      stdout: "z: 0 trapped, 0 to fill\ny: 1 trapped, 0 to fill\nx: 1 trapped, 0 to fill\nbest: z\n",
-    }
+    expected = CommandResult { stdout: die_report }
+    expect run_command("die") == expected
+    expect run_command("", input: die) == expected
+    expect run_command("-", input: die) == expected
+  })
+}
 
-    expect run_command("cup") == expected
-    expect run_command("", input: samples.cup) == expected
-    expect run_command("-", input: samples.cup) == expected
+test "output that nobody takes exits with 3" with scenarios {
+  with_tool(() => {
+    process = start_command("die")
+    process.close_output()
+    expect process.wait_for_exit(1m) == 3
   })
 }
 

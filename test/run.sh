@@ -20,7 +20,7 @@ expect_text() {
 
 printf '#.#\n' > part
 expect_exit 0 "$PROGRAM" part
-expect_text out 'x: 1 trapped'
+expect_text out 'Best direction: z (releases with two halves)'
 
 expect_exit 2 "$PROGRAM" missing
 expect_text err 'no such file or folder'

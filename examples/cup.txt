@@ -1,0 +1,8 @@
+; A cup, which two halves release.
+###
+###
+###
+
+###
+#.#
+###

@@ -1,0 +1,116 @@
+// Writes a survey for the model maker. The chosen plan's details all come from its mold's owners.
+import unicode
+import ./mold { Mold, Owner }
+import ./plans { Plan, Survey, half_count }
+import ./solids
+import ./space { Direction, Point }
+
+pub fn write(survey: Survey) -> Text {
+  chosen = survey.chosen()
+  [
+    "Best direction: {chosen.axis.name} ({verdict(chosen)})\n",
+    comparison(survey.tried),
+    removal_order(chosen.mold),
+    filling(chosen.mold),
+    layers(chosen.mold),
+  ].join("\n")
+}
+
+fn verdict(plan: Plan) -> Text {
+  if plan.mold.filling() > 0 { return "needs filling" }
+  if plan.insert_count() > 0 { return "releases with inserts" }
+  "releases with two halves"
+}
+
+fn comparison(tried: [Plan]) -> Text {
+  var rows: List<List<Text>> = [
+    ["Axis", "Trapped gaps", "Trapped cubes", "Inserts", "To fill", "Result"],
+  ]
+  for plan in tried {
+    counts = [plan.gap_count, plan.trapped_cubes, plan.insert_count(), plan.mold.filling()]
+    var row: List<Text> = [plan.axis.name]
+    for count in counts { row.push("{count}") }
+    row.push(verdict(plan))
+    rows.push(row)
+  }
+
+  unicode.format_table(rows, [:left, :right, :right, :right, :right])
+}
+
+// Counts A to Z, and then AA, AB and so on.
+fn letters(index: Int) -> Text {
+  var name = if index < 26 { "" } else { letters(index / 26 - 1) }
+  name.push('A' + u8(index % 26))
+  name
+}
+
+fn mark(owner: Owner) -> Text {
+  match owner {
+    :part => "#"
+    :filling => "*"
+    :piece(0) => "+"
+    :piece(1) => "-"
+    :piece(turn) => letters(turn - half_count)
+  }
+}
+
+fn removal_order(mold: Mold) -> Text {
+  var sizes = List.filled(mold.pulls.size, 0)
+  for cube in mold.owners.bounds.cubes() {
+    if mold.owners.at(cube) is :piece(turn) { sizes[turn] += 1 }
+  }
+
+  var rows: List<List<Text>> = [["Order", "Piece", "Slides", "Cubes"]]
+  for turn, direction in mold.pulls {
+    kind = if turn < half_count { "half" } else { "insert" }
+    rows.push([
+      "{turn + 1}",
+      "{kind} {mark(:piece(turn))}",
+      "{direction.label} ({direction.name})",
+      "{sizes[turn]}",
+    ])
+  }
+
+  unicode.format_table(rows, [:right, :left, :left, :right])
+}
+
+fn touches_part(mold: Mold, cube: Point) -> Bool {
+  Direction.all.any(direction => mold.owners.at(cube.moved(direction, 1)) is :part)
+}
+
+fn filling(mold: Mold) -> Text {
+  cubes = mold.owners.bounds.cubes().filter(cube => mold.owners.at(cube) is :filling)
+  if cubes.is_empty() { return "Nothing to fill.\n" }
+  var text = "Fill {cubes.size.with_noun("cube", "cubes")}:\n"
+  for solid in solids.split(mold.owners.bounds, cubes) {
+    is_attached = solid.any(cube => touches_part(mold, cube))
+    for cube in solid.sorted_by(cube => (cube.z, cube.y, cube.x)) {
+      text.add("  x={cube.x} y={cube.y} z={cube.z}")
+      text.add(if is_attached { "\n" } else { " (not joined to the part)\n" })
+    }
+  }
+
+  text
+}
+
+fn layers(mold: Mold) -> Text {
+  bounds = mold.owners.bounds
+  width = mark(:piece(mold.pulls.size - 1)).size
+  var text = """
+    Mold box, {bounds.x} x {bounds.y} x {bounds.z}, seen from above with x=0 y=0 at the top left.
+    # is the part, and + and - are the halves. Trapped cubes are letters (inserts) or * (filling).
+
+    """
+  for z in 0..bounds.z {
+    text.add("\nz={z}\n")
+    for y in 0..bounds.y {
+      for x in 0..bounds.x {
+        text.add(mark(mold.owners.at(Point { x, y, z })).pad_start(width + 1))
+      }
+
+      text.push('\n')
+    }
+  }
+
+  text
+}

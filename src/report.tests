@@ -1,0 +1,70 @@
+import ./drawing
+import ./samples { Scatter }
+
+fn report_of(text: Str) -> Text { write(plans.survey(drawing.parse(text), [:z, :y, :x])) }
+
+test "inserts are lettered as a spreadsheet's columns are" {
+  expect [0, 25, 26, 27, 52, 701, 702].map(letters) == ["A", "Z", "AA", "AB", "BA", "ZZ", "AAA"]
+}
+
+test "each axis gets its verdict" {
+  expect report_of(samples.cup).lines()[..6] == [
+    "Best direction: z (releases with two halves)",
+    "",
+    "Axis  Trapped gaps  Trapped cubes  Inserts  To fill  Result",
+    "z                0              0        0        0  releases with two halves",
+    "y                1              1        1        0  releases with inserts",
+    "x                1              1        1        0  releases with inserts",
+  ]
+  expect report_of(samples.cup).contains("\nNothing to fill.\n")
+}
+
+test "filling that would hang in the air is pointed out" {
+  blank = ".....\n".repeat(5)
+  dot = ".....\n.....\n..#..\n.....\n.....\n"
+  ring = "..#..\n.....\n#...#\n.....\n..#..\n"
+  expect report_of([dot, blank, ring, blank, dot].join("\n"))
+    .contains("Fill 1 cube:\n  x=3 y=3 z=3 (not joined to the part)\n")
+}
+
+// The words of each line of the paragraph that begins this way, without its heading.
+fn paragraph(text: Str, start: Str) -> List<List<Text>> {
+  found = text.split_text("\n\n").first_where(each => each.starts_with(start)) else return []
+  found.lines()[1..].map(line => line.words().map(word => "{word}"))
+}
+
+fn expect_it_reads_back(survey: Survey) {
+  mold = survey.chosen().mold
+  printed = write(survey)
+  steps = paragraph(printed, "Order")
+  expect steps.map(step => step[4]) == mold.pulls.map(direction => "({direction.name})")
+
+  var sizes = List.filled(steps.size, 0), to_fill = List<Text>()
+  for cube in mold.owners.bounds.cubes() {
+    shown = paragraph(printed, "z={cube.z}\n")[cube.y][cube.x]
+    match mold.owners.at(cube) {
+      :part => expect shown == "#"
+      :filling => {
+        expect shown == "*"
+        to_fill.push("x={cube.x} y={cube.y} z={cube.z}")
+      }
+      :piece(turn) => {
+        expect steps.find_where(step => step[2] == shown) == turn
+        sizes[turn] += 1
+      }
+    }
+  }
+
+  expect steps.map(step => step[5].to_int()) == sizes.map(size => some(size))
+  expect paragraph(printed, "Fill").map(words => words[..3].join(" ")).sorted() == to_fill.sorted()
+}
+
+test "what's printed reads back as the chosen mold" (scatter: Scatter) {
+  expect_it_reads_back(plans.survey(scatter.part(), [:z, :y, :x]))
+}
+
+test "the map stays in columns when the letters run out" {
+  shelves = plans.survey(drawing.parse("#\n\n.\n\n".repeat(27) + "#"), [:z])
+  expect_it_reads_back(shelves)
+  expect write(shelves).contains("z=54\n  +  +  +\n  + AA  +\n  +  +  +\n")
+}
