@@ -7,6 +7,9 @@ import ./mold { Mold }
 import ./solids
 import ./space { Axis, Direction, Point }
 
+// The most inserts that a mold may have.
+pub type Limit = Int where it >= 0, "can't be negative"
+
 // How much of a column an insert may take, looking in from one side.
 type Reach =
   | up_to_the_part  // All its trapped cubes. Such an insert may be behind another.
@@ -48,25 +51,53 @@ fn candidates(mold: Mold, axis: Axis, reach: Reach) -> List<Insert> {
   found
 }
 
-// Pulls each candidate that can slide and that overlaps no larger one, and says if there was any.
+// Pulls each candidate that can slide and that overlaps no larger one, and returns those.
 // A large one that has to wait still reserves its cubes, or small ones would nibble it to bits.
-fn pull_round(edit mold: Mold, axis: Axis, reach: Reach) -> Bool {
-  var is_reserved = Grid.filled(mold.owners.bounds, false), has_pulled = false
-  for insert in candidates(mold, axis, reach) {
+fn pull_round(edit mold: Mold, axis: Axis, reach: Reach) -> List<Insert> {
+  var is_reserved = Grid.filled(mold.owners.bounds, false), pulled = List<Insert>()
+  for insert in take candidates(mold, axis, reach) {
     is_contested = insert.cubes.any(cube => is_reserved.at(cube))
-    if not is_contested and mold.try_pull(insert.cubes, insert.side) { has_pulled = true }
     is_reserved.set_all(insert.cubes, true)
+    if not is_contested and mold.try_pull(insert.cubes, insert.side) { pulled.push(insert) }
   }
 
-  has_pulled
+  pulled
 }
 
-// Adds inserts to a mold whose halves open along this axis, until no more can slide.
-pub fn add_all(edit mold: Mold, axis: Axis) {
+fn pull_all(edit mold: Mold, axis: Axis) -> List<Insert> {
+  var all = List<Insert>()
   loop {
-    if pull_round(edit mold, axis, :up_to_the_part) { continue }
+    var pulled = pull_round(edit mold, axis, :up_to_the_part)
 
-    // Any candidates that are left block each other, so they have to be cut smaller.
-    if not pull_round(edit mold, axis, :first_gap) { return }
+    // If the candidates that are left block each other, they have to be cut smaller.
+    if pulled.is_empty() { pulled = pull_round(edit mold, axis, :first_gap) }
+    if pulled.is_empty() { return all }
+    all.append(pulled)
+  }
+}
+
+// Of the inserts that a mold with no limit would have, keeps pulling the largest that can slide.
+fn pull_largest(edit mold: Mold, axis: Axis, limit: Limit) {
+  var unlimited = copy mold
+  var waiting = pull_all(edit unlimited, axis)
+  waiting.sort_by_int(insert => -insert.cubes.size)
+  var pulled = 0, at = 0
+  while pulled < limit and at < waiting.size {
+    if mold.try_pull(waiting[at].cubes, waiting[at].side) {
+      _ = waiting.remove(at)
+      pulled += 1
+      at = 0  // That may have freed a larger one.
+    } else {
+      at += 1
+    }
+  }
+}
+
+// Adds inserts to a mold whose halves open along this axis.
+pub fn add(edit mold: Mold, axis: Axis, limit: Limit?) {
+  if limit is some(most) {
+    pull_largest(edit mold, axis, most)
+  } else {
+    _ = pull_all(edit mold, axis)
   }
 }

@@ -33,3 +33,19 @@ test "input that can't be used exits with 2" with scenarios {
       == CommandResult { exit_code: 2, stderr: "mold-check: line 1, column 2: expected # or .\n" }
   })
 }
+
+test "the options narrow the plans that are tried" with scenarios {
+  with_tool(() => {
+    expect run_command("die --axis y --max-inserts 1").stdout.lines()[..5] == [
+      "Best direction: y (needs filling)",
+      "",
+      "Axis  Trapped gaps  Trapped cubes  Inserts  To fill  Result",
+      "y                3              3        1        2  needs filling",
+      "",
+    ]
+    for wrong in ["--axis w", "--max-inserts -1", "--max-inserts 99999999999999999999"] {
+      refused = run_command("die {wrong}")
+      expect refused.exit_code == 2 and refused.stdout == ""
+    }
+  })
+}

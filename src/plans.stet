@@ -1,7 +1,7 @@
 // Makes a plan for each axis that the mold might open along, and chooses among them.
 import ./columns
 import ./drawing { Part }
-import ./inserts
+import ./inserts { Limit }
 import ./mold { Mold }
 import ./space { Axis }
 
@@ -18,7 +18,7 @@ pub data Survey { tried: List<Plan>, chosen_at: Int }
 
 pub fn Survey.chosen(self) -> read Plan { @tried[@chosen_at] }
 
-fn plan_along(part: Part, axis: Axis) -> Plan {
+fn plan_along(part: Part, axis: Axis, max_inserts: Limit?) -> Plan {
   division = columns.divide(part, axis)
   var mold = Mold.around(part)
   if not mold.try_pull(division.plus_half, axis.plus)
@@ -26,7 +26,7 @@ fn plan_along(part: Part, axis: Axis) -> Plan {
     panic("a half only has the ends of columns, so nothing can be in its way")
   }
 
-  inserts.add_all(edit mold, axis)
+  inserts.add(edit mold, axis, max_inserts)
   Plan { axis, mold, gap_count: division.gap_count, trapped_cubes: division.trapped.size }
 }
 
@@ -34,8 +34,8 @@ fn plan_along(part: Part, axis: Axis) -> Plan {
 fn Plan.cost(self) -> (Int, Int, Int) { (@mold.filling(), @insert_count(), @trapped_cubes) }
 
 // A tie goes to the axis that's listed first.
-pub fn survey(part: Part, axes: Axes) -> Survey {
-  tried = axes.map(axis => plan_along(part, axis))
+pub fn survey(part: Part, axes: Axes, max_inserts: Limit? = none) -> Survey {
+  tried = axes.map(axis => plan_along(part, axis, max_inserts))
   chosen_at = tried.find_min_by(plan => plan.cost()) else panic("there's always an axis")
   Survey { tried, chosen_at }
 }

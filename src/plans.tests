@@ -64,7 +64,7 @@ fn expect_only_hidden_cubes_filled(part: Part, mold: Mold) {
 // The direction and the size of each insert, when the mold opens upward.
 fn inserts_of(text: Str) -> List<(Direction, Int)> {
   part = drawing.parse(text)
-  plan = plan_along(part, :z)
+  plan = plan_along(part, :z, none)
   expect_a_sound_plan(part, plan)
   expect_only_hidden_cubes_filled(part, plan.mold)
   List.filled_by(
@@ -114,4 +114,42 @@ test "every plan is sound, and the chosen one needs the least filling" (scatter:
     expect_only_hidden_cubes_filled(part, plan.mold)
     expect found.chosen().mold.filling() <= plan.mold.filling()
   }
+}
+
+test "under a limit, the filling decides the axis" {
+  // A block with a deep pit in its right side, and a shallow one in its top.
+  part =
+    drawing.parse("####\n####\n####\n\n####\n##..\n####\n\n####\n####\n####\n\n####\n#.##\n####")
+  found = survey(part, [:z, :y, :x], 0)
+  expect found.tried.map(plan => plan.mold.filling()) == [2, 3, 1]
+  expect found.chosen().axis == :x
+  expect survey(part, [:y], 1).chosen().mold.filling() == 1
+  expect survey(part, [:y, :z], 1).chosen().axis == :z
+}
+
+test "a limit is spent on the largest inserts, even those found late" {
+  // A groove around a wide post takes inserts of 10 and 2, and the dimple above it takes one of 1.
+  slab = "####\n".repeat(4)
+  groove = "....\n.##.\n.##.\n....\n"
+  dimple = "####\n###.\n####\n####\n"
+  mold = plan_along(drawing.parse([slab, groove, slab, dimple, slab].join("\n")), :z, 2).mold
+  expect [cubes_of(mold, 2).size, cubes_of(mold, 3).size, mold.filling()] == [10, 2, 1]
+}
+
+test "each insert that's allowed saves filling, until none is left to save" (
+  scatter: Scatter,
+  axis: Axis,
+) {
+  part = scatter.part()
+  unlimited = plan_along(part, axis, none)
+  var filling_before = unlimited.trapped_cubes + 1
+  for limit in 0..=unlimited.insert_count() {
+    plan = plan_along(part, axis, limit)
+    expect_a_sound_plan(part, plan)
+    expect plan.insert_count() == limit and plan.mold.filling() < filling_before
+    filling_before = plan.mold.filling()
+  }
+
+  expect filling_before == unlimited.mold.filling()
+  expect plan_along(part, axis, Int.max_value()).insert_count() == unlimited.insert_count()
 }
