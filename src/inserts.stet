@@ -76,21 +76,42 @@ fn pull_all(edit mold: Mold, axis: Axis) -> List<Insert> {
   }
 }
 
-// Of the inserts that a mold with no limit would have, keeps pulling the largest that can slide.
-fn pull_largest(edit mold: Mold, axis: Axis, limit: Limit) {
-  var unlimited = copy mold
-  var waiting = pull_all(edit unlimited, axis)
-  waiting.sort_by_int(insert => -insert.cubes.size)
-  var pulled = 0, at = 0
-  while pulled < limit and at < waiting.size {
-    if mold.try_pull(waiting[at].cubes, waiting[at].side) {
-      _ = waiting.remove(at)
-      pulled += 1
-      at = 0  // That may have freed a larger one.
-    } else {
-      at += 1
+// The turn of a piece of the unlimited mold that's in this one's way and hasn't been pulled yet.
+fn find_blocker(mold: Mold, unlimited: Mold, insert: Insert, own_turn: Int) -> Int? {
+  for cube in insert.cubes {
+    var ahead = cube.moved(insert.side, 1)
+    while mold.owners.bounds.has(ahead) {
+      :piece(turn) = unlimited.owners.at(ahead) else panic("only pieces are ahead of a piece")
+      if turn == own_turn { break }
+      if mold.owners.at(ahead) is :filling { return turn }
+      ahead = ahead.moved(insert.side, 1)
     }
   }
+
+  none
+}
+
+// Of the inserts that a mold with no limit would have, keeps pulling the largest that can slide.
+fn pull_largest(edit mold: Mold, axis: Axis, limit: Limit) {
+  first_turn = mold.pulls.size
+  var unlimited = copy mold
+  all = pull_all(edit unlimited, axis)
+  var queue = Heap.of(List.filled_by(all.size, at => at), (a, b) => goes_first(all, a, b))
+  var waiting_for = List.filled_by(all.size, _ => List<Int>())
+  while mold.pulls.size - first_turn < limit
+      and queue.pop((a, b) => goes_first(all, a, b)) is some(at) {
+    if find_blocker(mold, unlimited, all[at], first_turn + at) is some(turn) {
+      waiting_for[turn - first_turn].push(at)
+      continue
+    }
+
+    if not mold.try_pull(all[at].cubes, all[at].side) { panic("nothing was in this insert's way") }
+    for freed in waiting_for[at] { queue.push(freed, (a, b) => goes_first(all, a, b)) }
+  }
+}
+
+fn goes_first(all: [Insert], a: Int, b: Int) -> Bool {
+  (-all[a].cubes.size, a) < (-all[b].cubes.size, b)
 }
 
 // Adds inserts to a mold whose halves open along this axis.
