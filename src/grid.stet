@@ -4,7 +4,36 @@ import ./space { Bounds, Point }
 pub type Grid<T: Plain + Equal> { pub readonly bounds: Bounds, values: List<T> }
   claim @values.size == @bounds.x * @bounds.y * @bounds.z
 
-fn index_of(bounds: Bounds, cube: Point) -> Int { (cube.z * bounds.y + cube.y) * bounds.x + cube.x }
+spec fn place(bounds: Bounds, cube: Point) -> Int {
+  (cube.z * bounds.y + cube.y) * bounds.x + cube.x
+}
+
+fn index_of(bounds: Bounds, cube: Point) -> Int {
+  claim result == place(bounds, cube)
+
+  (cube.z * bounds.y + cube.y) * bounds.x + cube.x
+}
+
+proof fn place_is_in_range(bounds: Bounds, cube: Point) {
+  about place(bounds, cube)
+
+  require bounds.has(cube)
+
+  claim 0 <= place(bounds, cube) < bounds.x * bounds.y * bounds.z
+}
+
+proof fn places_differ(bounds: Bounds, a: Point, b: Point) {
+  about place(bounds, a), place(bounds, b)
+
+  require bounds.has(a), bounds.has(b), a != b
+
+  claim place(bounds, a) != place(bounds, b)
+
+  index_splits(a.z, a.y, bounds.y)
+  index_splits(b.z, b.y, bounds.y)
+  index_splits(a.z * bounds.y + a.y, a.x, bounds.x)
+  index_splits(b.z * bounds.y + b.y, b.x, bounds.x)
+}
 
 pub fn Grid.filled(bounds: Bounds, value: T) -> Grid<T> {
   Grid { bounds, values: List.filled(bounds.x * bounds.y * bounds.z, value) }
@@ -18,15 +47,42 @@ pub fn Grid.at(self, cube: Point) -> T {
 
 pub fn Grid.set(edit self, cube: Point, value: T) {
   require @bounds.has(cube)
+  claim @bounds == old @bounds
+  claim every other: Point {
+    if @bounds.has(other) {
+      @at(other) == if other == cube { value } else { (old self).at(other) }
+    }
+  }
 
   @values[index_of(@bounds, cube)] = value
 }
 
 pub fn Grid.set_all(edit self, cubes: [Point], value: T) {
-  for cube in cubes { @set(cube, value) }
+  claim @bounds == old @bounds
+  claim every other: Point {
+    if @bounds.has(other) {
+      @at(other) == if cubes.has(other) { value } else { (old self).at(other) }
+    }
+  }
+
+  for done, cube in cubes {
+    invariant @bounds == old @bounds
+    invariant every other: Point {
+      if @bounds.has(other) {
+        @at(other) == if cubes[..done].has(other) { value } else { (old self).at(other) }
+      }
+    }
+
+    @set(cube, value)
+  }
 }
 
 pub fn Grid.map<T: Plain + Equal, U: Plain + Equal>(self, convert: fn(T) -> U) -> Grid<U> {
+  claim result.bounds == @bounds
+  claim every cube: Point {
+    if @bounds.has(cube) { result.at(cube) == convert(@at(cube)) }
+  }
+
   Grid { bounds: @bounds, values: @values.map(convert) }
 }
 
