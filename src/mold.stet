@@ -1,25 +1,64 @@
 // A mold that always comes apart. It's built a piece at a time, in the order of removal, and it
 // refuses a piece that would hit anything. So the code that proposes pieces needn't be trusted.
+part proofs/mold
+
 import ./drawing { Part }
 import ./grid { Grid }
-import ./space { Direction, Point }
+import ./space { Direction, Point, is_ahead }
 
 // A cube that no piece has taken has to be filled. A piece is known by its turn, counted from 0.
 pub type Owner = part | filling | piece(turn: Int)
 
 pub type Mold {
+  pub readonly part: Part,
   pub readonly owners: Grid<Owner>,
   pub readonly pulls: List<Direction>,  // Where each piece slides, in the order of removal.
 }
+  claim @owners.bounds == @part.bounds
+  // The part owns just the cubes that were drawn.
+  claim every cube: Point {
+    if @part.bounds.has(cube) { (@owners.at(cube) is :part) == @part.at(cube) }
+  }
+  // Every piece has a turn, and only slides through itself and pieces that have already left.
+  claim every cube: Point {
+    if @owners.bounds.has(cube) and @owners.at(cube) is :piece(turn) {
+      0 <= turn < @pulls.size and is_clear(@owners, cube, @pulls[turn], turn)
+    }
+  }
+
+// Whether all that's ahead of a cube belongs to pieces that leave by this turn.
+spec fn is_clear(owners: Grid<Owner>, cube: Point, direction: Direction, turn: Int) -> Bool {
+  every other: Point {
+    if owners.bounds.has(other) and is_ahead(cube, other, direction) {
+      owners.at(other) is :piece(other_turn) and other_turn <= turn
+    }
+  }
+}
 
 pub fn Mold.around(part: Part) -> Mold {
-  Mold { owners: part.map(is_solid => if is_solid { Owner.part } else { :filling }), pulls: [] }
+  claim result.part == part
+
+  owners = part.map(is_solid => if is_solid { Owner.part } else { :filling })
+  Mold { part, owners, pulls: [] }
 }
 
 pub fn Mold.filling(self) -> Int { @owners.count(:filling) }
 
 // Makes these cubes the next piece to come out, if they're unclaimed and can slide that way.
 pub fn Mold.try_pull(edit self, cubes: [Point], direction: Direction) -> Bool {
+  claim @part == old @part
+
+  // A cube only changes its owner by going from the filling to the new piece.
+  claim every cube: Point {
+    if @owners.bounds.has(cube) {
+      if result and cubes.has(cube) {
+        (old @owners).at(cube) is :filling and @owners.at(cube) == :piece((old @pulls).size)
+      } else {
+        @owners.at(cube) == (old @owners).at(cube)
+      }
+    }
+  }
+
   if not cubes.all(cube => @owners.at(cube) is :filling) { return false }
   turn = @pulls.size
   @owners.set_all(cubes, :piece(turn))
@@ -32,20 +71,63 @@ pub fn Mold.try_pull(edit self, cubes: [Point], direction: Direction) -> Bool {
   true
 }
 
+spec fn only_pieces_ahead(owners: Grid<Owner>, cube: Point, direction: Direction) -> Bool {
+  every other: Point {
+    if owners.bounds.has(other) and is_ahead(cube, other, direction) {
+      owners.at(other) is :piece(_)
+    }
+  }
+}
+
 // A cube that's right behind another of its piece follows that one out, so it isn't walked.
 fn can_slide(owners: Grid<Owner>, cubes: [Point], turn: Int, direction: Direction) -> Bool {
-  for cube in cubes {
-    next = cube.moved(direction, 1)
-    is_follower = owners.bounds.has(next) and owners.at(next) == :piece(turn)
-    if not is_follower and not has_only_pieces_ahead(owners, cube, direction) { return false }
+  proved require every cube in cubes { owners.bounds.has(cube) }
+  proved require every cube: Point {
+    if owners.bounds.has(cube) and owners.at(cube) == :piece(turn) { cubes.has(cube) }
+  }
+
+  claim if result {
+    every cube in cubes { only_pieces_ahead(owners, cube, direction) }
+  }
+
+  for done, cube in cubes {
+    invariant every seen in cubes[..done] {
+      is_follower(owners, seen, turn, direction) or only_pieces_ahead(owners, seen, direction)
+    }
+
+    if not is_follower(owners, cube, turn, direction)
+        and not has_only_pieces_ahead(owners, cube, direction) {
+      return false
+    }
+  }
+
+  prove every cube in cubes { only_pieces_ahead(owners, cube, direction) } by {
+    followers_get_out(owners, cubes, turn, direction, cube)
   }
 
   true
 }
 
+fn is_follower(owners: Grid<Owner>, cube: Point, turn: Int, direction: Direction) -> Bool {
+  next = cube.moved(direction, 1)
+  owners.bounds.has(next) and owners.at(next) == :piece(turn)
+}
+
 fn has_only_pieces_ahead(owners: Grid<Owner>, cube: Point, direction: Direction) -> Bool {
+  proved require owners.bounds.has(cube)
+  claim if result { only_pieces_ahead(owners, cube, direction) }
+
   var ahead = cube.moved(direction, 1)
   while owners.bounds.has(ahead) {
+    invariant is_ahead(cube, ahead, direction)
+    invariant every other: Point {
+      if owners.bounds.has(other)
+          and is_ahead(cube, other, direction)
+          and is_ahead(other, ahead, direction) {
+        owners.at(other) is :piece(_)
+      }
+    }
+
     if owners.at(ahead) is not :piece(_) { return false }
     ahead = ahead.moved(direction, 1)
   }

@@ -86,3 +86,15 @@ pub Block is Iterator {
     cube
   }
 }
+
+// Whether a cube that slides from one place, in this direction, passes through the other.
+pub spec fn is_ahead(from: Point, to: Point, direction: Direction) -> Bool {
+  match direction {
+    :right => to.x > from.x and to.y == from.y and to.z == from.z
+    :left => to.x < from.x and to.y == from.y and to.z == from.z
+    :front => to.y > from.y and to.x == from.x and to.z == from.z
+    :back => to.y < from.y and to.x == from.x and to.z == from.z
+    :up => to.z > from.z and to.x == from.x and to.y == from.y
+    :down => to.z < from.z and to.x == from.x and to.y == from.y
+  }
+}
