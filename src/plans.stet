@@ -19,6 +19,8 @@ pub data Survey { tried: List<Plan>, chosen_at: Int }
 pub fn Survey.chosen(self) -> read Plan { @tried[@chosen_at] }
 
 fn plan_along(part: Part, axis: Axis, max_inserts: Limit?) -> Plan {
+  claim result.axis == axis and result.mold.part == part
+
   division = columns.divide(part, axis)
   var mold = Mold.around(part)
   if not mold.try_pull(division.plus_half, axis.plus)
@@ -35,6 +37,18 @@ fn Plan.cost(self) -> (Int, Int, Int) { (@mold.filling(), @insert_count(), @trap
 
 // A tie goes to the axis that's listed first.
 pub fn survey(part: Part, axes: Axes, max_inserts: Limit? = none) -> Survey {
+  claim result.tried.size == axes.size
+  claim every at, plan in result.tried { plan.axis == axes[at] and plan.mold.part == part }
+  claim 0 <= result.chosen_at < result.tried.size
+  claim every plan in result.tried { result.chosen().mold.filling() <= plan.mold.filling() }
+
+  // No other plan gets the same filling with fewer inserts.
+  claim every plan in result.tried {
+    if plan.mold.filling() == result.chosen().mold.filling() {
+      result.chosen().insert_count() <= plan.insert_count()
+    }
+  }
+
   tried = axes.map(axis => plan_along(part, axis, max_inserts))
   chosen_at = tried.find_min_by(plan => plan.cost()) else panic("there's always an axis")
   Survey { tried, chosen_at }

@@ -42,6 +42,7 @@ fn is_one_solid(cubes: [Point]) -> Bool {
 fn expect_a_sound_plan(part: Part, plan: Plan) {
   Plan { axis, mold, .. } = plan
   expect_it_comes_apart(part, mold)
+  expect mold.filling() == part.bounds.cubes().filter(cube => mold.owners.at(cube) is :filling).size
   expect mold.pulls[..2] == [axis.plus, axis.minus]
   for turn, direction in mold.pulls {
     piece = cubes_of(mold, turn)
