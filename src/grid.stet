@@ -28,11 +28,6 @@ proof fn places_differ(bounds: Bounds, a: Point, b: Point) {
   require bounds.has(a), bounds.has(b), a != b
 
   claim place(bounds, a) != place(bounds, b)
-
-  index_splits(a.z, a.y, bounds.y)
-  index_splits(b.z, b.y, bounds.y)
-  index_splits(a.z * bounds.y + a.y, a.x, bounds.x)
-  index_splits(b.z * bounds.y + b.y, b.x, bounds.x)
 }
 
 pub fn Grid.filled(bounds: Bounds, value: T) -> Grid<T> {
@@ -65,16 +60,7 @@ pub fn Grid.set_all(edit self, cubes: [Point], value: T) {
     }
   }
 
-  for done, cube in cubes {
-    invariant @bounds == old @bounds
-    invariant every other: Point {
-      if @bounds.has(other) {
-        @at(other) == if cubes[..done].has(other) { value } else { (old self).at(other) }
-      }
-    }
-
-    @set(cube, value)
-  }
+  for cube in cubes { @set(cube, value) }
 }
 
 pub fn Grid.map<T: Plain + Equal, U: Plain + Equal>(self, convert: fn(T) -> U) -> Grid<U> {

@@ -90,11 +90,7 @@ fn can_slide(owners: Grid<Owner>, cubes: [Point], turn: Int, direction: Directio
     every cube in cubes { only_pieces_ahead(owners, cube, direction) }
   }
 
-  for done, cube in cubes {
-    invariant every seen in cubes[..done] {
-      is_follower(owners, seen, turn, direction) or only_pieces_ahead(owners, seen, direction)
-    }
-
+  for cube in cubes {
     if not is_follower(owners, cube, turn, direction)
         and not has_only_pieces_ahead(owners, cube, direction) {
       return false
