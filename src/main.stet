@@ -29,7 +29,7 @@ fn main() -> u8 {
   part = drawing.parse(text) catch mistake { return complain(2, mistake.message()) }
   axes: plans.Axes = if options.axis is some(axis) { [axis] } else { [:z, :y, :x] }
   survey = plans.survey(part, axes, options.max_inserts)
-  io.write_stdout(report.write(survey)) catch e {
+  io.with_stdout(print => print(report.write(survey))) catch e {
     return complain(3, "the output is incomplete: {e}")
   }
 

@@ -17,11 +17,11 @@ test "the part comes from a file or from standard input" with scenarios {
   })
 }
 
-test "output that nobody takes exits with 3" with scenarios {
+test "a reader that goes away ends the tool quietly" with scenarios {
   with_tool(() => {
     process = start_command("die")
     process.close_output()
-    expect process.wait_for_exit(1m) == 3
+    expect process.wait_for_exit(1m) == 141
   })
 }
 
