@@ -18,3 +18,18 @@
 4. The chosen direction needs the least filling among the plans tried.
 5. Each piece is one solid, joined face to face, so that I can make it and pull it.
 6. Unless I limit the inserts, I'm never told to fill a cube that a straight pull could free.
+
+## Other rules
+
+- Among plans with the same filling, the one with fewer inserts wins, then the one with fewer
+  trapped cubes, and then z before y before x.
+- Opening along +z and along -z is one plan, so there are three. The plus half comes off first.
+- In a column with none of the part, the halves meet in the middle of the box, and the plus half
+  gets the odd cube.
+- The box is the whole drawing and its wall, so a margin of `.` makes the walls thicker.
+- A piece moves in one straight line, and may rub along a face. Draft, friction, strength and the
+  pouring hole aren't considered.
+- A drawing may hold several separate bodies, which share one mold. One with no cubes is refused.
+- Filling that isn't joined to the part, even through other filling, is listed with a warning.
+- Under `--max-inserts`, a plan keeps inserts of the unlimited plan, each time the largest that can
+  slide.
