@@ -49,6 +49,14 @@ pub fn survey(part: Part, axes: Axes, max_inserts: Limit? = none) -> Survey {
     }
   }
 
+  // Of the plans that tie on both, it has the fewest trapped cubes, and is the first with so few.
+  claim every at, plan in result.tried {
+    if plan.mold.filling() == result.chosen().mold.filling()
+        and plan.insert_count() == result.chosen().insert_count() {
+      (result.chosen().trapped_cubes, result.chosen_at) <= (plan.trapped_cubes, at)
+    }
+  }
+
   tried = axes.map(axis => plan_along(part, axis, max_inserts))
   chosen_at = tried.find_min_by(plan => plan.cost()) else panic("there's always an axis")
   Survey { tried, chosen_at }

@@ -39,6 +39,17 @@ fn is_one_solid(cubes: [Point]) -> Bool {
   rest.is_empty()
 }
 
+// Counts the trapped cubes one by one, and each gap by the cube at its far end.
+fn expect_true_counts(part: Part, plan: Plan) {
+  trapped = part.bounds.cubes().filter(
+    cube => not (part.at(cube)
+      or sees_out(part, cube, plan.axis.plus)
+      or sees_out(part, cube, plan.axis.minus))
+  )
+  expect plan.trapped_cubes == trapped.size
+  expect plan.gap_count == trapped.count(cube => part.at(cube.moved(plan.axis.plus, 1)))
+}
+
 fn expect_a_sound_plan(part: Part, plan: Plan) {
   Plan { axis, mold, .. } = plan
   expect_it_comes_apart(part, mold)
@@ -80,6 +91,29 @@ test "a cup is molded along its own axis, whichever way it's turned" {
   expect survey_of("##\n##\n##\n\n##\n#.\n##\n\n##\n##\n##").chosen().axis == :x
 }
 
+test "with the same filling and inserts, fewer trapped cubes win" {
+  // A block with a deep pit in its right side, and a shallow one in its top.
+  found = survey_of("####\n####\n####\n\n####\n##..\n####\n\n####\n####\n####\n\n####\n#.##\n####")
+  expect found.tried.map(plan => (plan.insert_count(), plan.trapped_cubes))
+    == [(1, 2), (2, 3), (1, 1)]
+  expect found.chosen().axis == :x
+}
+
+test "fewer inserts win over fewer trapped cubes" {
+  // A block with two dimples in its right side, and a slot of three cubes in its top.
+  slab = "#####\n".repeat(3)
+  dimple = "#####\n####.\n#####\n"
+  found = survey_of([slab, dimple, slab, dimple, "#####\n#...#\n#####\n"].join("\n"))
+  expect found.tried.map(plan => (plan.insert_count(), plan.trapped_cubes))
+    == [(2, 2), (3, 5), (1, 3)]
+  expect found.chosen().axis == :x
+}
+
+test "a complete tie goes to the axis that's listed first" {
+  axes: Axes = [each(Axis.all), each(Axis.all), each(Axis.all)]
+  expect survey(drawing.parse(samples.sealed), axes).chosen_at == 0
+}
+
 test "a sealed hollow has to be filled" {
   expect survey_of(samples.sealed).tried.map(plan => plan.mold.filling()) == [1, 1, 1]
 }
@@ -113,6 +147,7 @@ test "every plan is sound, and the chosen one needs the least filling" (scatter:
   for plan in found.tried {
     expect_a_sound_plan(part, plan)
     expect_only_hidden_cubes_filled(part, plan.mold)
+    expect_true_counts(part, plan)
     expect found.chosen().mold.filling() <= plan.mold.filling()
   }
 }
