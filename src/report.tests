@@ -1,5 +1,7 @@
 import ./drawing
+import ./grid { Grid }
 import ./samples { Scatter }
+import ./space { Bounds }
 
 fn report_of(text: Str) -> Text { write(plans.survey(drawing.parse(text), [:z, :y, :x])) }
 
@@ -25,6 +27,38 @@ test "filling that would hang in the air is pointed out" {
   ring = "..#..\n.....\n#...#\n.....\n..#..\n"
   expect report_of([dot, blank, ring, blank, dot].join("\n"))
     .contains("Fill 1 cube:\n  x=3 y=3 z=3 (not joined to the part)\n")
+}
+
+test "filling that's joined to the part only through other filling gets no warning" {
+  // The middle of this hollow is two steps from every wall.
+  slab = "#####\n".repeat(5)
+  walls = "#####\n" + "#...#\n".repeat(3) + "#####\n"
+  printed = report_of([slab, walls, walls, walls, slab].join("\n"))
+  expect printed.contains("Fill 27 cubes:\n") and printed.contains("  x=3 y=3 z=3\n")
+  expect not printed.contains("not joined")
+}
+
+// Six specks hide the cube at (3, 3, 3) from afar, and the part has one more cube.
+fn report_of_specks_and(extra: Point) -> Text {
+  var part = Grid.filled(Bounds { x: 7, y: 7, z: 7 }, false)
+  part.set_all(Direction.all.map(way => Point { x: 3, y: 3, z: 3 }.moved(way, 2)), true)
+  part.set(extra, true)
+  write(plans.survey(part, [:z]))
+}
+
+test "any one face joins filling to the part, and an edge doesn't" {
+  beside = Point { x: 3, y: 3, z: 3 }.moved(each(Direction.all), 1)
+  expect report_of_specks_and(beside).contains("Fill 1 cube:\n  x=3 y=3 z=3\n")
+  expect report_of_specks_and(Point { x: 4, y: 4, z: 3 })
+    .contains("Fill 1 cube:\n  x=3 y=3 z=3 (not joined to the part)\n")
+}
+
+test "each lump of filling is warned of by itself" {
+  dot = "........\n........\n..#.....\n........\n........\n"
+  lid = "........\n........\n.....#..\n........\n........\n"
+  ring = "..#.....\n.....#..\n#...#.#.\n.....#..\n..#.....\n"
+  expect report_of([dot, lid, ring, lid, dot].join("\n"))
+    .contains("Fill 2 cubes:\n  x=3 y=3 z=3 (not joined to the part)\n  x=6 y=3 z=3\n")
 }
 
 // The words of each line of the paragraph that begins this way, without its heading.
