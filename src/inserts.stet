@@ -93,6 +93,8 @@ fn find_blocker(mold: Mold, unlimited: Mold, insert: Insert, own_turn: Int) -> I
 
 // Of the inserts that a mold with no limit would have, keeps pulling the largest that can slide.
 fn pull_largest(edit mold: Mold, axis: Axis, limit: Limit) {
+  claim mold.pulls.size <= old mold.pulls.size + limit
+
   first_turn = mold.pulls.size
   var unlimited = copy mold
   all = pull_all(edit unlimited, axis)

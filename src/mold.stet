@@ -36,7 +36,7 @@ spec fn is_clear(owners: Grid<Owner>, cube: Point, direction: Direction, turn: I
 }
 
 pub fn Mold.around(part: Part) -> Mold {
-  claim result.part == part
+  claim result.part == part and result.pulls.is_empty()
 
   owners = part.map(is_solid => if is_solid { Owner.part } else { :filling })
   Mold { part, owners, pulls: [] }
@@ -47,6 +47,7 @@ pub fn Mold.filling(self) -> Int { @owners.count(:filling) }
 // Makes these cubes the next piece to come out, if they're unclaimed and can slide that way.
 pub fn Mold.try_pull(edit self, cubes: [Point], direction: Direction) -> Bool {
   claim @part == old @part
+  claim @pulls == if result { old @pulls + [direction] } else { old @pulls }
 
   // A cube only changes its owner by going from the filling to the new piece.
   claim every cube: Point {

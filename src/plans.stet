@@ -20,6 +20,7 @@ pub fn Survey.chosen(self) -> read Plan { @tried[@chosen_at] }
 
 fn plan_along(part: Part, axis: Axis, max_inserts: Limit?) -> Plan {
   claim result.axis == axis and result.mold.part == part
+  claim if max_inserts is some(most) { result.insert_count() <= most }
 
   division = columns.divide(part, axis)
   var mold = Mold.around(part)
@@ -39,6 +40,10 @@ fn Plan.cost(self) -> (Int, Int, Int) { (@mold.filling(), @insert_count(), @trap
 pub fn survey(part: Part, axes: Axes, max_inserts: Limit? = none) -> Survey {
   claim result.tried.size == axes.size
   claim every at, plan in result.tried { plan.axis == axes[at] and plan.mold.part == part }
+  claim if max_inserts is some(most) {
+    every plan in result.tried { plan.insert_count() <= most }
+  }
+
   claim 0 <= result.chosen_at < result.tried.size
   claim every plan in result.tried { result.chosen().mold.filling() <= plan.mold.filling() }
 
