@@ -74,3 +74,29 @@ pub fn Grid.map<T: Plain + Equal, U: Plain + Equal>(self, convert: fn(T) -> U) -
 
 // How many cubes have this value.
 pub fn Grid.count(self, wanted: T) -> Int { @values.count(value => value == wanted) }
+
+// The cubes that have this value, in the order of a drawing.
+pub fn Grid.cubes_with(self, wanted: T) -> List<Point> {
+  claim result.size == @count(wanted)
+  claim every cube: Point {
+    result.count_of(cube) == Int(@bounds.has(cube) and @at(cube) == wanted)
+  }
+
+  var found = List<Point>()
+  spec var done = 0
+  for cube in @bounds.cubes() {
+    invariant _rest.low == @bounds.cubes().low and _rest.high == @bounds.cubes().high
+    invariant done == place(@bounds, _rest.upcoming) and 0 <= done <= @values.size
+    invariant @bounds.has(_rest.upcoming) or done == @values.size
+    invariant found.size == @values[..done].count(value => value == wanted)
+    invariant every other: Point {
+      found.count_of(other)
+        == Int(@bounds.has(other) and @at(other) == wanted and not _rest.will_visit(other))
+    }
+
+    if @at(cube) == wanted { found.push(cube) }
+    spec done += 1
+  }
+
+  found
+}

@@ -44,6 +44,18 @@ pub fn Mold.around(part: Part) -> Mold {
 
 pub fn Mold.filling(self) -> Int { @owners.count(:filling) }
 
+pub fn Mold.cubes_to_fill(self) -> List<Point> {
+  // The count by which plans are compared is the number of these cubes.
+  claim result.size == @filling()
+
+  // Each cube of filling is listed once, and nothing else is.
+  claim every cube: Point {
+    result.count_of(cube) == Int(@owners.bounds.has(cube) and @owners.at(cube) is :filling)
+  }
+
+  @owners.cubes_with(:filling)
+}
+
 // Makes these cubes the next piece to come out, if they're unclaimed and can slide that way.
 pub fn Mold.try_pull(edit self, cubes: [Point], direction: Direction) -> Bool {
   claim @part == old @part

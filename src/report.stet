@@ -79,7 +79,7 @@ fn touches_part(mold: Mold, cube: Point) -> Bool {
 }
 
 fn filling(mold: Mold) -> Text {
-  cubes = mold.owners.bounds.cubes().filter(cube => mold.owners.at(cube) is :filling)
+  cubes = mold.cubes_to_fill()
   if cubes.is_empty() { return "Nothing to fill.\n" }
   var text = "Fill {cubes.size.with_noun("cube", "cubes")}:\n"
   for solid in solids.split(mold.owners.bounds, cubes) {

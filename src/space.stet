@@ -48,6 +48,8 @@ pub fn Bounds.length(self, axis: Axis) -> Length {
 
 // Every cube, in the order that a drawing has them: by layer, then by row, then from the left.
 pub fn Bounds.cubes(self) -> Block {
+  claim every cube: Point { result.will_visit(cube) == @has(cube) }
+
   Block.between(Point { x: 0, y: 0, z: 0 }, Point { x: @x - 1, y: @y - 1, z: @z - 1 })
 }
 
@@ -67,12 +69,32 @@ pub fn Bounds.face(self, side: Direction) -> Block {
 }
 
 // Visits the cubes from one corner to the opposite one, including both.
-pub type Block { low: Point, high: Point, upcoming: Point }
+pub type Block { pub readonly low: Point, pub readonly high: Point, pub readonly upcoming: Point }
+  claim @low.x <= @upcoming.x <= @high.x and @low.y <= @upcoming.y <= @high.y
+  claim @low.z <= @upcoming.z
 
-fn Block.between(low: Point, high: Point) -> Block { Block { low, high, upcoming: low } }
+fn Block.between(low: Point, high: Point) -> Block {
+  proved require low.x <= high.x, low.y <= high.y
+
+  Block { low, high, upcoming: low }
+}
+
+pub spec fn Block.will_visit(self, cube: Point) -> Bool {
+  @low.x <= cube.x <= @high.x
+    and @low.y <= cube.y <= @high.y
+    and cube.z <= @high.z
+    and (@upcoming.z, @upcoming.y, @upcoming.x) <= (cube.z, cube.y, cube.x)
+}
 
 pub Block is Iterator {
   fn next(edit self) -> Point? {
+    // It visits each of its cubes once.
+    claim if result is some(visited) { not @will_visit(visited) }
+    claim every other: Point {
+      (old self).will_visit(other)
+        == (result is some(visited) and (other == visited or @will_visit(other)))
+    }
+
     cube = @upcoming
     if cube.z > @high.z { return none }
     @upcoming = if cube.x < @high.x {
