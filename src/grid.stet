@@ -31,6 +31,11 @@ proof fn places_differ(bounds: Bounds, a: Point, b: Point) {
 }
 
 pub fn Grid.filled(bounds: Bounds, value: T) -> Grid<T> {
+  claim result.bounds == bounds
+  claim every cube: Point {
+    if bounds.has(cube) { result.at(cube) == value }
+  }
+
   Grid { bounds, values: List.filled(bounds.x * bounds.y * bounds.z, value) }
 }
 
@@ -53,6 +58,7 @@ pub fn Grid.set(edit self, cube: Point, value: T) {
 }
 
 pub fn Grid.set_all(edit self, cubes: [Point], value: T) {
+  claim every cube in cubes { @bounds.has(cube) }
   claim @bounds == old @bounds
   claim every other: Point {
     if @bounds.has(other) {

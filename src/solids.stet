@@ -1,24 +1,128 @@
+part proofs/solids
+
 import ./grid { Grid }
-import ./space { Bounds, Direction, Point }
+import ./space { Bounds, Direction, Point, is_ahead, share_a_face }
+
+// Whether none of the cubes that are outside this group is joined to it.
+pub spec fn is_cut_off(group: [Point], cubes: [Point]) -> Bool {
+  every member in group {
+    every cube in cubes {
+      if share_a_face(member, cube) { group.has(cube) }
+    }
+  }
+}
+
+// Whether there are cubes, and they can't fall apart: no group of just some of them is cut off.
+pub spec fn is_one_solid(cubes: [Point]) -> Bool {
+  opaque
+  cubes.size > 0 and every group: List<Point> {
+    if group.has(cubes[0]) and is_cut_off(group, cubes) {
+      every cube in cubes { group.has(cube) }
+    }
+  }
+}
 
 // Splits cubes into the solids that they form. Only cubes that share a face are joined.
 pub fn split(bounds: Bounds, cubes: [Point]) -> List<List<Point>> {
+  claim every solid in result { is_one_solid(solid) and is_cut_off(solid, cubes) }
+  claim every solid in result {
+    every cube in solid { cubes.has(cube) }
+  }
+
+  // No cube is lost or repeated.
+  claim every cube: Point {
+    result.flat_map(solid => solid).count_of(cube) == Int(cubes.has(cube))
+  }
+
   var is_waiting = Grid.filled(bounds, false), solids = List<List<Point>>()
   is_waiting.set_all(cubes, true)
-  for seed in cubes {
+  for at, seed in cubes {
+    invariant is_waiting.bounds == bounds
+    invariant every cube: Point {
+      solids.flat_map(solid => solid).count_of(cube) + Int(is_marked(is_waiting, cube))
+        == Int(cubes.has(cube))
+    }
+
+    invariant every cube: Point {
+      if is_marked(is_waiting, cube) { cubes.has(cube) }
+    }
+
+    invariant every cube in cubes[..at] { not is_marked(is_waiting, cube) }
+    invariant every a in cubes {
+      every b in cubes {
+        if share_a_face(a, b) { is_marked(is_waiting, a) == is_marked(is_waiting, b) }
+      }
+    }
+
+    invariant every solid in solids { is_one_solid(solid) and is_cut_off(solid, cubes) }
+    invariant every solid in solids {
+      every cube in solid { cubes.has(cube) }
+    }
+
     if is_waiting.at(seed) { solids.push(take_solid(edit is_waiting, seed)) }
   }
 
   solids
 }
 
+spec fn is_marked(grid: Grid<Bool>, cube: Point) -> Bool { grid.bounds.has(cube) and grid.at(cube) }
+
 fn take_solid(edit is_waiting: Grid<Bool>, seed: Point) -> List<Point> {
+  proved require is_marked(is_waiting, seed)
+  claim is_waiting.bounds == old is_waiting.bounds
+  claim is_one_solid(result) and result.has(seed)
+  claim every cube: Point {
+    result.count_of(cube) + Int(is_marked(is_waiting, cube)) == Int(is_marked(old is_waiting, cube))
+  }
+
+  claim every cube in result {
+    every other: Point {
+      if share_a_face(cube, other) { not is_marked(is_waiting, other) }
+    }
+  }
+
   var solid: List<Point> = [seed], visited = 0
   is_waiting.set(seed, false)
+  proof one_cube_is_one_solid(seed)
   while visited < solid.size {
-    for direction in Direction.all {
+    invariant is_waiting.bounds == old is_waiting.bounds and 0 <= visited <= solid.size
+    invariant is_one_solid(solid) and solid.has(seed)
+    invariant every cube: Point {
+      solid.count_of(cube) + Int(is_marked(is_waiting, cube))
+        == Int(is_marked(old is_waiting, cube))
+    }
+
+    invariant every at in 0..visited {
+      every other: Point {
+        if share_a_face(solid[at], other) { not is_marked(is_waiting, other) }
+      }
+    }
+
+    for tried, direction in Direction.all {
+      invariant is_waiting.bounds == old is_waiting.bounds and visited < solid.size
+      invariant is_one_solid(solid) and solid.has(seed)
+      invariant every cube: Point {
+        solid.count_of(cube) + Int(is_marked(is_waiting, cube))
+          == Int(is_marked(old is_waiting, cube))
+      }
+
+      invariant every at in 0..visited {
+        every other: Point {
+          if share_a_face(solid[at], other) { not is_marked(is_waiting, other) }
+        }
+      }
+
+      invariant every other: Point {
+        every way in Direction.all[..tried] {
+          if share_a_face(solid[visited], other) and is_ahead(solid[visited], other, way) {
+            not is_marked(is_waiting, other)
+          }
+        }
+      }
+
       neighbor = solid[visited].moved(direction, 1)
       if is_waiting.bounds.has(neighbor) and is_waiting.at(neighbor) {
+        proof a_solid_can_grow(solid, solid[visited], neighbor)
         is_waiting.set(neighbor, false)
         solid.push(neighbor)
       }

@@ -120,3 +120,9 @@ pub spec fn is_ahead(from: Point, to: Point, direction: Direction) -> Bool {
     :down => to.z < from.z and to.x == from.x and to.y == from.y
   }
 }
+
+pub spec fn share_a_face(a: Point, b: Point) -> Bool {
+  apart(a.x, b.x) + apart(a.y, b.y) + apart(a.z, b.z) == 1
+}
+
+spec fn apart(a: Int, b: Int) -> Int { max(a - b, b - a) }
