@@ -1,11 +1,13 @@
 // Writes a survey for the model maker. The chosen plan's details all come from its mold's owners.
 import unicode
+import ./lumps { Lump }
 import ./mold { Mold, Owner }
 import ./plans { Plan, Survey, half_count }
-import ./solids
 import ./space { Direction, Point }
 
 pub fn write(survey: Survey) -> Text {
+  claim if filling(survey.chosen().mold) returns to_fill { result.contains(to_fill) }
+
   chosen = survey.chosen()
   [
     "Best direction: {chosen.axis.name} ({verdict(chosen)})\n",
@@ -74,23 +76,44 @@ fn removal_order(mold: Mold) -> Text {
   unicode.format_table(rows, [:right, :left, :left, :right])
 }
 
-fn touches_part(mold: Mold, cube: Point) -> Bool {
-  Direction.all.any(direction => mold.owners.at(cube.moved(direction, 1)) is :part)
+spec fn line_for(cube: Point, is_attached: Bool) -> [u8] {
+  "  x={cube.x} y={cube.y} z={cube.z}".bytes
+    + if is_attached { "\n".bytes } else { " (not joined to the part)\n".bytes }
+}
+
+fn in_drawing_order(cubes: [Point]) -> List<Point> {
+  claim is_permutation(result, cubes)
+
+  cubes.sorted_by(cube => (cube.z, cube.y, cube.x))
+}
+
+spec fn lines_for(lump: Lump) -> [u8] {
+  in_drawing_order(lump.cubes).flat_map(cube => line_for(cube, lump.is_attached))
+}
+
+fn fill_heading(count: Int) -> Text {
+  if count == 0 { "Nothing to fill.\n" } else { "Fill {count.with_noun("cube", "cubes")}:\n" }
 }
 
 fn filling(mold: Mold) -> Text {
-  cubes = mold.cubes_to_fill()
-  if cubes.is_empty() { return "Nothing to fill.\n" }
-  var text = "Fill {cubes.size.with_noun("cube", "cubes")}:\n"
-  for solid in solids.split(mold.owners.bounds, cubes) {
-    is_attached = solid.any(cube => touches_part(mold, cube))
-    for cube in solid.sorted_by(cube => (cube.z, cube.y, cube.x)) {
-      text.add("  x={cube.x} y={cube.y} z={cube.z}")
-      text.add(if is_attached { "\n" } else { " (not joined to the part)\n" })
-    }
+  // Below the plan's count, there's one line for each cube of each lump.
+  claim if lumps.find(mold) returns found {
+    result.bytes == fill_heading(mold.filling()).bytes + found.flat_map(lump => lines_for(lump))
   }
 
+  var text = fill_heading(mold.filling())
+  for lump in lumps.find(mold) { add_lump(edit text, lump) }
+
   text
+}
+
+fn add_lump(edit text: Text, lump: Lump) {
+  claim text.bytes == (old text).bytes + lines_for(lump)
+
+  for cube in in_drawing_order(lump.cubes) {
+    text.add("  x={cube.x} y={cube.y} z={cube.z}")
+    text.add(if lump.is_attached { "\n" } else { " (not joined to the part)\n" })
+  }
 }
 
 fn layers(mold: Mold) -> Text {
