@@ -1,6 +1,6 @@
 // Reads a part that's drawn as layers of `#` and `.`.
 import ./grid { Grid }
-import ./space { Bounds, Point }
+import ./space { Bounds, Direction, Point, is_ahead }
 
 // The mold box reaches this far past the drawing on every side. So the drawing's first cube is at
 // (1, 1, 1), and a cube's place is its column, row and layer as a person would count them.
@@ -8,6 +8,13 @@ const wall = 1
 
 // Says of each cube in the mold box whether it belongs to the part.
 pub type Part = Grid<Bool>
+
+// Whether this is an empty cube that a straight pull would free, if only the part were there.
+pub spec fn has_way_out(part: Part, cube: Point, direction: Direction) -> Bool {
+  part.bounds.has(cube) and not part.at(cube) and every other: Point {
+    if part.bounds.has(other) and is_ahead(cube, other, direction) { not part.at(other) }
+  }
+}
 
 pub type Mistake =
   | unknown_character(line: Int, column: Int)

@@ -29,6 +29,14 @@ pub fn Point.moved(self, direction: Direction, steps: Int) -> Point {
   }
 }
 
+pub spec fn Point.along(self, axis: Axis) -> Int {
+  match axis {
+    :x => @x
+    :y => @y
+    :z => @z
+  }
+}
+
 pub type Length = Int where it >= 1
 
 // A box of cubes that has one corner at (0, 0, 0), and these lengths.
@@ -46,6 +54,34 @@ pub fn Bounds.length(self, axis: Axis) -> Length {
   }
 }
 
+// How many cubes of the box are ahead of this one.
+pub spec fn Bounds.room_ahead(self, cube: Point, direction: Direction) -> Int {
+  match direction {
+    :right => @x - 1 - cube.x
+    :left => cube.x
+    :front => @y - 1 - cube.y
+    :back => cube.y
+    :up => @z - 1 - cube.z
+    :down => cube.z
+  }
+}
+
+pub spec fn Bounds.is_on_face(self, cube: Point, side: Direction) -> Bool {
+  @has(cube) and @room_ahead(cube, side) == 0
+}
+
+// The last cube of the box that this one slides through.
+pub spec fn Bounds.exit(self, cube: Point, direction: Direction) -> Point {
+  match direction {
+    :right => Point { ..cube, x: @x - 1 }
+    :left => Point { ..cube, x: 0 }
+    :front => Point { ..cube, y: @y - 1 }
+    :back => Point { ..cube, y: 0 }
+    :up => Point { ..cube, z: @z - 1 }
+    :down => Point { ..cube, z: 0 }
+  }
+}
+
 // Every cube, in the order that a drawing has them: by layer, then by row, then from the left.
 pub fn Bounds.cubes(self) -> Block {
   claim every cube: Point { result.will_visit(cube) == @has(cube) }
@@ -55,6 +91,8 @@ pub fn Bounds.cubes(self) -> Block {
 
 // The outermost cubes on one side. Each column that runs in that direction ends in one of them.
 pub fn Bounds.face(self, side: Direction) -> Block {
+  claim every cube: Point { result.will_visit(cube) == @is_on_face(cube, side) }
+
   var low = Point { x: 0, y: 0, z: 0 }, high = Point { x: @x - 1, y: @y - 1, z: @z - 1 }
   match side {
     :right => low.x = high.x
@@ -126,3 +164,7 @@ pub spec fn share_a_face(a: Point, b: Point) -> Bool {
 }
 
 spec fn apart(a: Int, b: Int) -> Int { max(a - b, b - a) }
+
+pub spec fn share_a_column(a: Point, b: Point, axis: Axis) -> Bool {
+  (axis == :x or a.x == b.x) and (axis == :y or a.y == b.y) and (axis == :z or a.z == b.z)
+}
