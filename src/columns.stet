@@ -29,7 +29,7 @@ pub spec fn share_of(part: Part, axis: Axis, cube: Point) -> Share? {
   }
 }
 
-pub spec fn Division.gives(self, cube: Point, share: Share) -> Bool {
+spec fn Division.gives(self, cube: Point, share: Share) -> Bool {
   match share {
     :plus_half => @plus_half.has(cube)
     :minus_half => @minus_half.has(cube)
@@ -85,12 +85,16 @@ fn Division.add_column(edit self, part: Part, column: [Point], axis: ProofOnly<A
   }
 }
 
-pub fn divide(part: Part, axis: Axis) -> Division {
-  claim every cube: Point {
-    every share: Share {
-      result.gives(cube, share) == (share_of(part, axis, cube) == share)
-    }
+pub spec fn Division.is_of(self, part: Part, axis: Axis) -> Bool {
+  every cube: Point {
+    @plus_half.has(cube) == (share_of(part, axis, cube) == :plus_half)
+      and @minus_half.has(cube) == (share_of(part, axis, cube) == :minus_half)
+      and @trapped.has(cube) == (share_of(part, axis, cube) == :trapped)
   }
+}
+
+pub fn divide(part: Part, axis: Axis) -> Division {
+  claim result.is_of(part, axis)
 
   var division = Division {}
   for start in part.bounds.face(axis.minus) {
@@ -118,6 +122,12 @@ pub fn divide(part: Part, axis: Axis) -> Division {
     }
 
     division.add_column(part, column, proof_only(axis))
+  }
+
+  prove every cube: Point {
+    division.gives(cube, :plus_half) == division.plus_half.has(cube)
+      and division.gives(cube, :minus_half) == division.minus_half.has(cube)
+      and division.gives(cube, :trapped) == division.trapped.has(cube)
   }
 
   division

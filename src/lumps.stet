@@ -22,8 +22,7 @@ fn touches_part(mold: Mold, cube: Point) -> Bool {
 pub fn find(mold: Mold) -> List<Lump> {
   // They hold each cube of filling once, and nothing else, and as many as the plans are judged by.
   claim every cube: Point {
-    cubes_in(result).count_of(cube)
-      == Int(mold.owners.bounds.has(cube) and mold.owners.at(cube) is :filling)
+    cubes_in(result).count_of(cube) == Int(mold.is_unclaimed(cube))
   }
 
   claim cubes_in(result).size == mold.filling()

@@ -49,17 +49,33 @@ pub fn Mold.cubes_to_fill(self) -> List<Point> {
   claim result.size == @filling()
 
   // Each cube of filling is listed once, and nothing else is.
-  claim every cube: Point {
-    result.count_of(cube) == Int(@owners.bounds.has(cube) and @owners.at(cube) is :filling)
-  }
+  claim every cube: Point { result.count_of(cube) == Int(@is_unclaimed(cube)) }
 
   @owners.cubes_with(:filling)
+}
+
+pub spec fn Mold.is_unclaimed(self, cube: Point) -> Bool {
+  @owners.bounds.has(cube) and @owners.at(cube) is :filling
+}
+
+// Whether these cubes are unclaimed, and have only each other and earlier pieces ahead of them.
+pub spec fn Mold.is_free(self, cubes: [Point], direction: Direction) -> Bool {
+  every cube in cubes {
+    @is_unclaimed(cube) and every other: Point {
+      if @owners.bounds.has(other) and is_ahead(cube, other, direction) {
+        cubes.has(other) or @owners.at(other) is :piece(_)
+      }
+    }
+  }
 }
 
 // Makes these cubes the next piece to come out, if they're unclaimed and can slide that way.
 pub fn Mold.try_pull(edit self, cubes: [Point], direction: Direction) -> Bool {
   claim @part == old @part
   claim @pulls == if result { old @pulls + [direction] } else { old @pulls }
+
+  // A piece that's free is never refused.
+  claim if (old self).is_free(cubes, direction) { result }
 
   // A cube only changes its owner by going from the filling to the new piece.
   claim every cube: Point {
@@ -84,6 +100,14 @@ pub fn Mold.try_pull(edit self, cubes: [Point], direction: Direction) -> Bool {
   true
 }
 
+// Adds a piece that the caller has proved to be free.
+pub fn Mold.pull(edit self, cubes: [Point], direction: Direction) {
+  proved require @is_free(cubes, direction)
+  claim @pulls == old @pulls + [direction]
+
+  _ = @try_pull(cubes, direction)
+}
+
 spec fn only_pieces_ahead(owners: Grid<Owner>, cube: Point, direction: Direction) -> Bool {
   every other: Point {
     if owners.bounds.has(other) and is_ahead(cube, other, direction) {
@@ -99,9 +123,7 @@ fn can_slide(owners: Grid<Owner>, cubes: [Point], turn: Int, direction: Directio
     if owners.bounds.has(cube) and owners.at(cube) == :piece(turn) { cubes.has(cube) }
   }
 
-  claim if result {
-    every cube in cubes { only_pieces_ahead(owners, cube, direction) }
-  }
+  claim result == every cube in cubes { only_pieces_ahead(owners, cube, direction) }
 
   for cube in cubes {
     if not is_follower(owners, cube, turn, direction)
@@ -124,7 +146,7 @@ fn is_follower(owners: Grid<Owner>, cube: Point, turn: Int, direction: Direction
 
 fn has_only_pieces_ahead(owners: Grid<Owner>, cube: Point, direction: Direction) -> Bool {
   proved require owners.bounds.has(cube)
-  claim if result { only_pieces_ahead(owners, cube, direction) }
+  claim result == only_pieces_ahead(owners, cube, direction)
 
   var ahead = cube.moved(direction, 1)
   while owners.bounds.has(ahead) {

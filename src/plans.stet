@@ -1,9 +1,9 @@
 // Makes a plan for each axis that the mold might open along, and chooses among them.
-import ./columns
+import ./columns { Division, share_of }
 import ./drawing { Part }
 import ./inserts { Limit }
 import ./mold { Mold }
-import ./space { Axis }
+import ./space { Axis, Point }
 
 // The first two pieces of a plan's mold are its halves, plus and then minus.
 pub const half_count = 2
@@ -18,17 +18,28 @@ pub data Survey { tried: List<Plan>, chosen_at: Int }
 
 pub fn Survey.chosen(self) -> read Plan { @tried[@chosen_at] }
 
+fn two_halves(part: Part, axis: Axis, division: Division) -> Mold {
+  proved require division.is_of(part, axis)
+  claim result.part == part
+
+  // Both halves always slide off, and they leave just the trapped cubes behind.
+  claim result.pulls == [axis.plus, axis.minus]
+  claim every cube: Point {
+    result.is_unclaimed(cube) == (share_of(part, axis, cube) == :trapped)
+  }
+
+  var mold = Mold.around(part)
+  mold.pull(division.plus_half, axis.plus)
+  mold.pull(division.minus_half, axis.minus)
+  mold
+}
+
 fn plan_along(part: Part, axis: Axis, max_inserts: Limit?) -> Plan {
   claim result.axis == axis and result.mold.part == part
   claim if max_inserts is some(most) { result.insert_count() <= most }
 
   division = columns.divide(part, axis)
-  var mold = Mold.around(part)
-  if not mold.try_pull(division.plus_half, axis.plus)
-      or not mold.try_pull(division.minus_half, axis.minus) {
-    panic("a half only has the ends of columns, so nothing can be in its way")
-  }
-
+  var mold = two_halves(part, axis, division)
   inserts.add(edit mold, axis, max_inserts)
   Plan { axis, mold, gap_count: division.gap_count, trapped_cubes: division.trapped.size }
 }
