@@ -2,10 +2,13 @@
 //
 // The search is greedy, and takes large inserts first so that it needs few. It frees every cube
 // that can be freed, but not always with the fewest inserts.
+part proofs/inserts
+
+import ./drawing { has_way_out }
 import ./grid { Grid }
-import ./mold { Mold }
-import ./solids
-import ./space { Axis, Direction, Point }
+import ./mold { Mold, only_pieces_ahead }
+import ./solids { is_cut_off }
+import ./space { Axis, Direction, Point, is_ahead, share_a_face }
 
 // The most inserts that a mold may have.
 pub type Limit = Int where it >= 0, "can't be negative"
@@ -17,32 +20,124 @@ type Reach =
 
 data Insert { side: Direction, cubes: List<Point> }
 
+pub spec fn is_sideways(side: Direction, axis: Axis) -> Bool {
+  side != axis.plus and side != axis.minus
+}
+
+// Whether the earlier pieces are as they were, and any new ones slide sideways.
+spec fn only_adds_inserts(before: Mold, after: Mold, axis: Axis) -> Bool {
+  after.part == before.part
+    and before.pulls.is_prefix_of(after.pulls)
+    and (every turn in before.pulls.size..after.pulls.size { is_sideways(after.pulls[turn], axis) })
+    and every cube: Point {
+      if before.owners.bounds.has(cube) and after.owners.at(cube) != before.owners.at(cube) {
+        before.is_unclaimed(cube)
+          and after.owners.at(cube) is :piece(turn)
+          and turn >= before.pulls.size
+      }
+    }
+}
+
+// Whether the part hides every unclaimed cube from this side.
+spec fn is_spent(mold: Mold, side: Direction) -> Bool {
+  every cube: Point {
+    not (mold.is_unclaimed(cube) and has_way_out(mold.part, cube, side))
+  }
+}
+
+spec fn is_finished(mold: Mold, axis: Axis) -> Bool {
+  every side: Direction {
+    if is_sideways(side, axis) { is_spent(mold, side) }
+  }
+}
+
 // The unclaimed cubes that the part doesn't hide from this side.
 fn in_sight(mold: Mold, side: Direction, reach: Reach) -> List<Point> {
-  var seen = List<Point>()
-  for start in mold.owners.bounds.face(side) {
-    var cube = start
-    seen_before = seen.size
-    while mold.owners.bounds.has(cube) {
-      match mold.owners.at(cube) {
-        :part => break
-        :filling => seen.push(cube)
-        :piece(_) => if reach is :first_gap and seen.size > seen_before { break }
-      }
+  claim if result.is_empty() { is_spent(mold, side) }
+  claim if reach is :first_gap { can_file_out(mold, result, side) }
 
-      cube = cube.moved(side, -1)
+  var seen = List<Point>()
+  spec bounds = mold.owners.bounds
+  for start in mold.owners.bounds.face(side) {
+    invariant every each: Point {
+      if _rest.will_visit(each) { bounds.is_on_face(each, side) }
     }
+
+    invariant if reach is :first_gap { can_file_out(mold, seen, side) }
+    invariant every each: Point {
+      if seen.is_empty() and mold.is_unclaimed(each) and has_way_out(mold.part, each, side) {
+        _rest.will_visit(bounds.exit(each, side))
+      }
+    }
+
+    look_into_column(edit seen, mold, start, side, reach)
   }
 
   seen
 }
 
+fn look_into_column(
+  edit seen: List<Point>,
+  mold: Mold,
+  start: Point,
+  side: Direction,
+  reach: Reach,
+) {
+  proved require mold.owners.bounds.is_on_face(start, side)
+  proved require if reach is :first_gap { can_file_out(mold, seen, side) }
+  claim if reach is :first_gap { can_file_out(mold, seen, side) }
+  claim seen.size >= old seen.size
+  claim every each: Point {
+    if seen.is_empty() and mold.is_unclaimed(each) and has_way_out(mold.part, each, side) {
+      mold.owners.bounds.exit(each, side) != start
+    }
+  }
+
+  var cube = start
+  seen_before = seen.size
+  while mold.owners.bounds.has(cube) {
+    invariant cube == start or is_ahead(cube, start, side)
+    invariant seen.size >= seen_before
+    invariant if seen.size == seen_before { only_pieces_ahead(mold.owners, cube, side) }
+    invariant if reach is :first_gap { can_file_out(mold, seen, side) }
+    invariant if reach is :first_gap and seen.size > seen_before {
+      follows(cube, seen[seen.size - 1], side)
+    }
+
+    match mold.owners.at(cube) {
+      :part => break
+      :filling => seen.push(cube)
+      :piece(_) => if reach is :first_gap and seen.size > seen_before { break }
+    }
+
+    cube = cube.moved(side, -1)
+  }
+}
+
 // Every solid that's in sight from a side, largest first. Those of different sides may overlap.
 fn candidates(mold: Mold, axis: Axis, reach: Reach) -> List<Insert> {
+  claim if result.is_empty() { is_finished(mold, axis) }
+  claim every insert in result { is_candidate(insert, mold, axis, reach) }
+
   var found = List<Insert>()
-  for side in Direction.all {
+  for tried, side in Direction.all {
+    invariant every insert in found { is_candidate(insert, mold, axis, reach) }
+    invariant every earlier in Direction.all[..tried] {
+      if found.is_empty() and is_sideways(earlier, axis) { is_spent(mold, earlier) }
+    }
+
     if side == axis.plus or side == axis.minus { continue }
-    for cubes in take solids.split(mold.owners.bounds, in_sight(mold, side, reach)) {
+    seen = in_sight(mold, side, reach)
+    spec found_before = found.size
+    split = solids.split(mold.owners.bounds, seen)
+    for at, cubes in take split {
+      invariant found.size == found_before + at
+      invariant every insert in found { is_candidate(insert, mold, axis, reach) }
+
+      prove if reach is :first_gap { mold.is_free(cubes, side) } by {
+        a_whole_solid_is_free(mold, seen, cubes, side)
+      }
+
       found.push(Insert { side, cubes })
     }
   }
@@ -54,8 +149,24 @@ fn candidates(mold: Mold, axis: Axis, reach: Reach) -> List<Insert> {
 // Pulls each candidate that can slide and that overlaps no larger one, and returns those.
 // A large one that has to wait still reserves its cubes, or small ones would nibble it to bits.
 fn pull_round(edit mold: Mold, axis: Axis, reach: Reach) -> List<Insert> {
+  // Nothing blocks or contests the first of the :first_gap candidates.
+  claim if reach is :first_gap and result.is_empty() { is_finished(mold, axis) }
+  claim only_adds_inserts(old mold, mold, axis)
+  claim every insert in result { is_sideways(insert.side, axis) }
+
   var is_reserved = Grid.filled(mold.owners.bounds, false), pulled = List<Insert>()
-  for insert in take candidates(mold, axis, reach) {
+  for at, insert in take candidates(mold, axis, reach) {
+    invariant only_adds_inserts(old mold, mold, axis)
+    invariant is_reserved.bounds == mold.owners.bounds
+    invariant if at == 0 {
+      identical(mold, old mold) and every cube: Point {
+        if is_reserved.bounds.has(cube) { not is_reserved.at(cube) }
+      }
+    }
+
+    invariant if reach is :first_gap and at > 0 { not pulled.is_empty() }
+    invariant every each in pulled { is_sideways(each.side, axis) }
+
     is_contested = insert.cubes.any(cube => is_reserved.at(cube))
     is_reserved.set_all(insert.cubes, true)
     if not is_contested and mold.try_pull(insert.cubes, insert.side) { pulled.push(insert) }
@@ -65,8 +176,14 @@ fn pull_round(edit mold: Mold, axis: Axis, reach: Reach) -> List<Insert> {
 }
 
 fn pull_all(edit mold: Mold, axis: Axis) -> List<Insert> {
+  claim is_finished(mold, axis) and only_adds_inserts(old mold, mold, axis)
+  claim every insert in result { is_sideways(insert.side, axis) }
+
   var all = List<Insert>()
   loop {
+    invariant only_adds_inserts(old mold, mold, axis)
+    invariant every insert in all { is_sideways(insert.side, axis) }
+
     var pulled = pull_round(edit mold, axis, :up_to_the_part)
 
     // If the candidates that are left block each other, they have to be cut smaller.
@@ -94,6 +211,7 @@ fn find_blocker(mold: Mold, unlimited: Mold, insert: Insert, own_turn: Int) -> I
 // Of the inserts that a mold with no limit would have, keeps pulling the largest that can slide.
 fn pull_largest(edit mold: Mold, axis: Axis, limit: Limit) {
   claim mold.pulls.size <= old mold.pulls.size + limit
+  claim only_adds_inserts(old mold, mold, axis)
 
   first_turn = mold.pulls.size
   var unlimited = copy mold
@@ -102,6 +220,8 @@ fn pull_largest(edit mold: Mold, axis: Axis, limit: Limit) {
   var waiting_for = List.filled_by(all.size, _ => List<Int>())
   while mold.pulls.size - first_turn < limit
       and queue.pop((a, b) => goes_first(all, a, b)) is some(at) {
+    invariant only_adds_inserts(old mold, mold, axis)
+
     if find_blocker(mold, unlimited, all[at], first_turn + at) is some(turn) {
       waiting_for[turn - first_turn].push(at)
       continue
@@ -118,6 +238,13 @@ fn goes_first(all: [Insert], a: Int, b: Int) -> Bool {
 
 // Adds inserts to a mold whose halves open along this axis.
 pub fn add(edit mold: Mold, axis: Axis, limit: Limit?) {
+  claim only_adds_inserts(old mold, mold, axis)
+  claim if limit is some(most) {
+    mold.pulls.size <= old mold.pulls.size + most
+  } else {
+    is_finished(mold, axis)
+  }
+
   if limit is some(most) {
     pull_largest(edit mold, axis, most)
   } else {

@@ -58,15 +58,18 @@ pub spec fn Mold.is_unclaimed(self, cube: Point) -> Bool {
   @owners.bounds.has(cube) and @owners.at(cube) is :filling
 }
 
-// Whether these cubes are unclaimed, and have only each other and earlier pieces ahead of them.
-pub spec fn Mold.is_free(self, cubes: [Point], direction: Direction) -> Bool {
-  every cube in cubes {
-    @is_unclaimed(cube) and every other: Point {
-      if @owners.bounds.has(other) and is_ahead(cube, other, direction) {
-        cubes.has(other) or @owners.at(other) is :piece(_)
-      }
+// Whether a cube has only these cubes and earlier pieces ahead of it.
+pub spec fn Mold.lets_out(self, cubes: [Point], cube: Point, direction: Direction) -> Bool {
+  every other: Point {
+    if @owners.bounds.has(other) and is_ahead(cube, other, direction) {
+      cubes.has(other) or @owners.at(other) is :piece(_)
     }
   }
+}
+
+// Whether these cubes could be the next piece to come out.
+pub spec fn Mold.is_free(self, cubes: [Point], direction: Direction) -> Bool {
+  every cube in cubes { @is_unclaimed(cube) and @lets_out(cubes, cube, direction) }
 }
 
 // Makes these cubes the next piece to come out, if they're unclaimed and can slide that way.
@@ -108,7 +111,7 @@ pub fn Mold.pull(edit self, cubes: [Point], direction: Direction) {
   _ = @try_pull(cubes, direction)
 }
 
-spec fn only_pieces_ahead(owners: Grid<Owner>, cube: Point, direction: Direction) -> Bool {
+pub spec fn only_pieces_ahead(owners: Grid<Owner>, cube: Point, direction: Direction) -> Bool {
   every other: Point {
     if owners.bounds.has(other) and is_ahead(cube, other, direction) {
       owners.at(other) is :piece(_)

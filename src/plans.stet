@@ -1,9 +1,9 @@
 // Makes a plan for each axis that the mold might open along, and chooses among them.
 import ./columns { Division, share_of }
-import ./drawing { Part }
-import ./inserts { Limit }
+import ./drawing { Part, has_way_out }
+import ./inserts { Limit, is_sideways }
 import ./mold { Mold }
-import ./space { Axis, Point }
+import ./space { Axis, Direction, Point }
 
 // The first two pieces of a plan's mold are its halves, plus and then minus.
 pub const half_count = 2
@@ -11,6 +11,25 @@ pub const half_count = 2
 pub data Plan { axis: Axis, mold: Mold, gap_count: Int, trapped_cubes: Int }
 
 pub fn Plan.insert_count(self) -> Int { @mold.pulls.size - half_count }
+
+// Whether the halves come off first, with all that they can take, and the rest slide sideways.
+spec fn Plan.is_halves_then_inserts(self) -> Bool {
+  [@axis.plus, @axis.minus].is_prefix_of(@mold.pulls)
+    and (every turn in half_count..@mold.pulls.size { is_sideways(@mold.pulls[turn], @axis) })
+    and every cube: Point {
+      (@mold.owners.bounds.has(cube) and @mold.owners.at(cube) is :piece(0) | :piece(1))
+        == (has_way_out(@mold.part, cube, @axis.plus) or has_way_out(@mold.part, cube, @axis.minus))
+    }
+}
+
+// Whether no straight pull could free any of the filling.
+spec fn Plan.fills_only_hidden_cubes(self) -> Bool {
+  every cube: Point {
+    every way: Direction {
+      not (@mold.is_unclaimed(cube) and has_way_out(@mold.part, cube, way))
+    }
+  }
+}
 
 pub type Axes = List<Axis> where it.size > 0
 
@@ -37,6 +56,8 @@ fn two_halves(part: Part, axis: Axis, division: Division) -> Mold {
 fn plan_along(part: Part, axis: Axis, max_inserts: Limit?) -> Plan {
   claim result.axis == axis and result.mold.part == part
   claim if max_inserts is some(most) { result.insert_count() <= most }
+  claim if max_inserts is none { result.fills_only_hidden_cubes() }
+  claim result.is_halves_then_inserts()
 
   division = columns.divide(part, axis)
   var mold = two_halves(part, axis, division)
@@ -51,8 +72,15 @@ fn Plan.cost(self) -> (Int, Int, Int) { (@mold.filling(), @insert_count(), @trap
 pub fn survey(part: Part, axes: Axes, max_inserts: Limit? = none) -> Survey {
   claim result.tried.size == axes.size
   claim every at, plan in result.tried { plan.axis == axes[at] and plan.mold.part == part }
-  claim if max_inserts is some(most) {
-    every plan in result.tried { plan.insert_count() <= most }
+  claim every plan in result.tried { plan.is_halves_then_inserts() }
+
+  // A limit on inserts is kept, and without one no cube is filled needlessly.
+  claim every plan in result.tried {
+    if max_inserts is some(most) {
+      plan.insert_count() <= most
+    } else {
+      plan.fills_only_hidden_cubes()
+    }
   }
 
   claim 0 <= result.chosen_at < result.tried.size

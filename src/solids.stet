@@ -30,6 +30,7 @@ pub fn split(bounds: Bounds, cubes: [Point]) -> List<List<Point>> {
   }
 
   // No cube is lost or repeated.
+  claim result.is_empty() == cubes.is_empty()
   claim every cube: Point {
     result.flat_map(solid => solid).count_of(cube) == Int(cubes.has(cube))
   }
