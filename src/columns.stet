@@ -1,7 +1,8 @@
 // Examines each column along an axis, to find what the two halves can take and what's trapped.
 part proofs/columns
 
-import ./drawing { Part, has_way_out }
+import ./drawing { Part, has_way_out, is_walled }
+import ./solids { is_one_solid }
 import ./space { Axis, Point, share_a_column }
 
 // The space around a part, when the mold opens along one axis.

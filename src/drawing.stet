@@ -1,6 +1,6 @@
 // Reads a part that's drawn as layers of `#` and `.`.
 import ./grid { Grid }
-import ./space { Bounds, Direction, Point, is_ahead }
+import ./space { Axis, Bounds, Direction, Point, is_ahead }
 
 // The mold box reaches this far past the drawing on every side. So the drawing's first cube is at
 // (1, 1, 1), and a cube's place is its column, row and layer as a person would count them.
@@ -8,6 +8,15 @@ const wall = 1
 
 // Says of each cube in the mold box whether it belongs to the part.
 pub type Part = Grid<Bool>
+
+// Whether the part keeps clear of all six sides of the box. That wall holds each half together.
+pub spec fn is_walled(part: Part) -> Bool {
+  (every axis: Axis { part.bounds.length(axis) >= 2 }) and every cube: Point {
+    every side: Direction {
+      if part.bounds.is_on_face(cube, side) { not part.at(cube) }
+    }
+  }
+}
 
 // Whether this is an empty cube that a straight pull would free, if only the part were there.
 pub spec fn has_way_out(part: Part, cube: Point, direction: Direction) -> Bool {
@@ -61,6 +70,16 @@ fn read_layers(text: [u8]) -> List<List<Row>> {
 
 // Returns the mold box for layers that all have the shape of the first.
 fn measure(layers: [List<Row>]) -> Bounds {
+  claim if succeeds {
+    result.x >= 2 * wall
+      and result.y >= 2 * wall
+      and result.z == layers.size + 2 * wall
+      and every rows in layers {
+        result.y == rows.size + 2 * wall
+          and every row in rows { result.x == row.cells.size + 2 * wall }
+      }
+  }
+
   if not layers.any(rows => rows.any(row => row.cells.has('#'))) { fail Mistake.no_cubes }
   width = layers[0][0].cells.size
   depth = layers[0].size
@@ -76,11 +95,20 @@ fn measure(layers: [List<Row>]) -> Bounds {
 }
 
 pub fn parse(text: [u8]) -> Part {
+  claim if succeeds { is_walled(result) }
+
   layers = read_layers(text)
-  var part = Grid.filled(measure(layers), false)
+  bounds = measure(layers)
+  var part = Grid.filled(bounds, false)
   for z, rows in layers {
+    invariant part.bounds == bounds and is_walled(part)
+
     for y, row in rows {
+      invariant part.bounds == bounds and is_walled(part)
+
       for x, cell in row.cells {
+        invariant part.bounds == bounds and is_walled(part)
+
         part.set(Point { x: x + wall, y: y + wall, z: z + wall }, cell == '#')
       }
     }

@@ -7,7 +7,7 @@ part proofs/inserts
 import ./drawing { has_way_out }
 import ./grid { Grid }
 import ./mold { Mold, only_pieces_ahead }
-import ./solids { is_cut_off }
+import ./solids { is_cut_off, is_one_solid }
 import ./space { Axis, Direction, Point, is_ahead, share_a_face }
 
 // The most inserts that a mold may have.
@@ -152,7 +152,7 @@ fn pull_round(edit mold: Mold, axis: Axis, reach: Reach) -> List<Insert> {
   // Nothing blocks or contests the first of the :first_gap candidates.
   claim if reach is :first_gap and result.is_empty() { is_finished(mold, axis) }
   claim only_adds_inserts(old mold, mold, axis)
-  claim every insert in result { is_sideways(insert.side, axis) }
+  claim every insert in result { is_well_formed(insert, axis) }
 
   var is_reserved = Grid.filled(mold.owners.bounds, false), pulled = List<Insert>()
   for at, insert in take candidates(mold, axis, reach) {
@@ -165,7 +165,7 @@ fn pull_round(edit mold: Mold, axis: Axis, reach: Reach) -> List<Insert> {
     }
 
     invariant if reach is :first_gap and at > 0 { not pulled.is_empty() }
-    invariant every each in pulled { is_sideways(each.side, axis) }
+    invariant every each in pulled { is_well_formed(each, axis) }
 
     is_contested = insert.cubes.any(cube => is_reserved.at(cube))
     is_reserved.set_all(insert.cubes, true)
@@ -177,12 +177,12 @@ fn pull_round(edit mold: Mold, axis: Axis, reach: Reach) -> List<Insert> {
 
 fn pull_all(edit mold: Mold, axis: Axis) -> List<Insert> {
   claim is_finished(mold, axis) and only_adds_inserts(old mold, mold, axis)
-  claim every insert in result { is_sideways(insert.side, axis) }
+  claim every insert in result { is_well_formed(insert, axis) }
 
   var all = List<Insert>()
   loop {
     invariant only_adds_inserts(old mold, mold, axis)
-    invariant every insert in all { is_sideways(insert.side, axis) }
+    invariant every insert in all { is_well_formed(insert, axis) }
 
     var pulled = pull_round(edit mold, axis, :up_to_the_part)
 

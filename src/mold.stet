@@ -1,9 +1,11 @@
 // A mold that always comes apart. It's built a piece at a time, in the order of removal, and it
-// refuses a piece that would hit anything. So the code that proposes pieces needn't be trusted.
+// refuses a piece that would hit anything. So the code that proposes pieces only has to prove that
+// each is one solid.
 part proofs/mold
 
 import ./drawing { Part }
 import ./grid { Grid }
+import ./solids { is_one_solid }
 import ./space { Direction, Point, is_ahead }
 
 // A cube that no piece has taken has to be filled. A piece is known by its turn, counted from 0.
@@ -13,6 +15,7 @@ pub type Mold {
   pub readonly part: Part,
   pub readonly owners: Grid<Owner>,
   pub readonly pulls: List<Direction>,  // Where each piece slides, in the order of removal.
+  pieces: ProofOnly<List<List<Point>>> = proof_only([]),
 }
   claim @owners.bounds == @part.bounds
   // The part owns just the cubes that were drawn.
@@ -23,6 +26,14 @@ pub type Mold {
   claim every cube: Point {
     if @owners.bounds.has(cube) and @owners.at(cube) is :piece(turn) {
       0 <= turn < @pulls.size and is_clear(@owners, cube, @pulls[turn], turn)
+    }
+  }
+  // The cubes that each piece owns are one solid.
+  claim @pieces.size == @pulls.size
+  claim every turn, piece in @pieces {
+    is_one_solid(piece) and every cube: Point {
+      piece.has(cube)
+        == (@owners.bounds.has(cube) and @owners.at(cube) is :piece(owner) and owner == turn)
     }
   }
 
@@ -74,6 +85,7 @@ pub spec fn Mold.is_free(self, cubes: [Point], direction: Direction) -> Bool {
 
 // Makes these cubes the next piece to come out, if they're unclaimed and can slide that way.
 pub fn Mold.try_pull(edit self, cubes: [Point], direction: Direction) -> Bool {
+  proved require is_one_solid(cubes)
   claim @part == old @part
   claim @pulls == if result { old @pulls + [direction] } else { old @pulls }
 
@@ -100,12 +112,13 @@ pub fn Mold.try_pull(edit self, cubes: [Point], direction: Direction) -> Bool {
   }
 
   @pulls.push(direction)
+  @pieces = proof_only(@pieces + [cubes])
   true
 }
 
 // Adds a piece that the caller has proved to be free.
 pub fn Mold.pull(edit self, cubes: [Point], direction: Direction) {
-  proved require @is_free(cubes, direction)
+  proved require is_one_solid(cubes), @is_free(cubes, direction)
   claim @pulls == old @pulls + [direction]
 
   _ = @try_pull(cubes, direction)

@@ -1,6 +1,6 @@
 // Makes a plan for each axis that the mold might open along, and chooses among them.
 import ./columns { Division, share_of }
-import ./drawing { Part, has_way_out }
+import ./drawing { Part, has_way_out, is_walled }
 import ./inserts { Limit, is_sideways }
 import ./mold { Mold }
 import ./space { Axis, Direction, Point }
@@ -38,7 +38,7 @@ pub data Survey { tried: List<Plan>, chosen_at: Int }
 pub fn Survey.chosen(self) -> read Plan { @tried[@chosen_at] }
 
 fn two_halves(part: Part, axis: Axis, division: Division) -> Mold {
-  proved require division.is_of(part, axis)
+  proved require is_walled(part), division.is_of(part, axis)
   claim result.part == part
 
   // Both halves always slide off, and they leave just the trapped cubes behind.
@@ -47,6 +47,7 @@ fn two_halves(part: Part, axis: Axis, division: Division) -> Mold {
     result.is_unclaimed(cube) == (share_of(part, axis, cube) == :trapped)
   }
 
+  proof columns.each_half_is_one_solid(part, axis, division)
   var mold = Mold.around(part)
   mold.pull(division.plus_half, axis.plus)
   mold.pull(division.minus_half, axis.minus)
@@ -54,6 +55,7 @@ fn two_halves(part: Part, axis: Axis, division: Division) -> Mold {
 }
 
 fn plan_along(part: Part, axis: Axis, max_inserts: Limit?) -> Plan {
+  proved require is_walled(part)
   claim result.axis == axis and result.mold.part == part
   claim if max_inserts is some(most) { result.insert_count() <= most }
   claim if max_inserts is none { result.fills_only_hidden_cubes() }
@@ -70,6 +72,7 @@ fn Plan.cost(self) -> (Int, Int, Int) { (@mold.filling(), @insert_count(), @trap
 
 // A tie goes to the axis that's listed first.
 pub fn survey(part: Part, axes: Axes, max_inserts: Limit? = none) -> Survey {
+  proved require is_walled(part)
   claim result.tried.size == axes.size
   claim every at, plan in result.tried { plan.axis == axes[at] and plan.mold.part == part }
   claim every plan in result.tried { plan.is_halves_then_inserts() }

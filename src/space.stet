@@ -159,8 +159,10 @@ pub spec fn is_ahead(from: Point, to: Point, direction: Direction) -> Bool {
   }
 }
 
-pub spec fn share_a_face(a: Point, b: Point) -> Bool {
-  apart(a.x, b.x) + apart(a.y, b.y) + apart(a.z, b.z) == 1
+pub spec fn share_a_face(a: Point, b: Point) -> Bool { steps_between(a, b) == 1 }
+
+pub spec fn steps_between(a: Point, b: Point) -> Int {
+  apart(a.x, b.x) + apart(a.y, b.y) + apart(a.z, b.z)
 }
 
 spec fn apart(a: Int, b: Int) -> Int { max(a - b, b - a) }

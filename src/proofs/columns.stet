@@ -20,3 +20,12 @@ proof fn ways_out_of_a_column(part: Part, axis: Axis, column: [Point], at: Int) 
     }
   }
 }
+
+// Each half has one whole wall of the box, and the rest of it stands on that wall in columns.
+pub proof fn each_half_is_one_solid(part: Part, axis: Axis, division: Division) {
+  require is_walled(part), division.is_of(part, axis)
+  claim is_one_solid(division.plus_half) and is_one_solid(division.minus_half)
+
+  solids.a_comb_is_one_solid(part.bounds, division.plus_half, axis.plus)
+  solids.a_comb_is_one_solid(part.bounds, division.minus_half, axis.minus)
+}

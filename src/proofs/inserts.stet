@@ -1,7 +1,11 @@
 part of inserts
 
+spec fn is_well_formed(insert: Insert, axis: Axis) -> Bool {
+  is_one_solid(insert.cubes) and is_sideways(insert.side, axis)
+}
+
 spec fn is_candidate(insert: Insert, mold: Mold, axis: Axis, reach: Reach) -> Bool {
-  is_sideways(insert.side, axis)
+  is_well_formed(insert, axis)
     and if reach is :first_gap { mold.is_free(insert.cubes, insert.side) }
 }
 
