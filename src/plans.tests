@@ -1,4 +1,4 @@
-import ./samples { Scatter, sees_out }
+import ./samples { Carving, Scatter, sees_out }
 import ./space { Direction, Point }
 
 fn survey_of(text: Str) -> Survey { survey(drawing.parse(text), [:z, :y, :x]) }
@@ -188,4 +188,58 @@ test "each insert that's allowed saves filling, until none is left to save" (
 
   expect filling_before == unlimited.mold.filling()
   expect plan_along(part, axis, Int.max_value()).insert_count() == unlimited.insert_count()
+}
+
+// Whether only the piece itself, and cubes that have gone, are ahead of it.
+fn could_slide(mold: Mold, piece: [Point], turn: Int, gone: [Int]) -> Bool {
+  for cube in piece {
+    var ahead = cube
+    while mold.owners.bounds.has(ahead) {
+      :piece(other) = mold.owners.at(ahead) else return false
+      if other != turn and not gone.has(other) { return false }
+      ahead = ahead.moved(mold.pulls[turn], 1)
+    }
+  }
+
+  true
+}
+
+// Each insert of the limited mold has to be one of the unlimited mold's, and the largest of those
+// that can slide by then.
+fn expect_the_largest_are_kept(unlimited: Mold, limited: Mold) {
+  pieces = List.filled_by(unlimited.pulls.size, turn => cubes_of(unlimited, turn))
+  var gone: List<Int> = [0, 1]
+  for turn in 2..limited.pulls.size {
+    piece = cubes_of(limited, turn)
+    kept = pieces.find(piece) else panic("the unlimited mold has no such insert")
+    expect limited.pulls[turn] == unlimited.pulls[kept]
+    for other, rival in pieces {
+      if rival.size > piece.size and not gone.has(other) {
+        expect not could_slide(unlimited, rival, other, gone)
+      }
+    }
+
+    gone.push(kept)
+  }
+}
+
+test "a limit keeps the largest insert that can slide, each time" (scatter: Scatter, axis: Axis) {
+  part = scatter.part()
+  unlimited = plan_along(part, axis, none)
+  expect_the_largest_are_kept(unlimited.mold, plan_along(part, axis, unlimited.insert_count()).mold)
+}
+
+test "a larger part's plans are sound, with a limit and without" (carving: Carving, axis: Axis) {
+  set_time_limit(120s)
+  part = carving.part()
+  unlimited = plan_along(part, axis, none)
+  expect_a_sound_plan(part, unlimited)
+  expect_only_hidden_cubes_filled(part, unlimited.mold)
+  expect_true_counts(part, unlimited)
+  for limit in [unlimited.insert_count() / 2, unlimited.insert_count()] {
+    limited = plan_along(part, axis, limit)
+    expect limited.insert_count() == limit
+    expect_a_sound_plan(part, limited)
+    expect_the_largest_are_kept(unlimited.mold, limited.mold)
+  }
 }

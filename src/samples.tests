@@ -1,7 +1,7 @@
 // Parts and plain definitions that several modules' tests share.
 import random
 import ./drawing { Part }
-import ./space { Direction, Point }
+import ./space { Bounds, Direction, Point }
 
 // Open at the top.
 pub const cup = "###\n###\n###\n\n###\n#.#\n###\n"
@@ -28,6 +28,27 @@ pub fn Scatter.drawing(self) -> Text {
 }
 
 pub fn Scatter.part(self) -> Part { drawing.parse(@drawing()) }
+
+pub type LargeWidth = Int where 8 <= it <= 24
+
+// A larger part: a block from which bars are cut at random, with some put back. Unlike a Scatter,
+// it has long tunnels, overhangs and roomy hollows.
+pub data Carving { x: LargeWidth, y: LargeWidth, z: LargeWidth, seed: u32 }
+
+pub fn Carving.part(self) -> Part {
+  var part = drawing.parse((("#".repeat(@x) + "\n").repeat(@y) + "\n").repeat(@z))
+  var rng = random.new(@seed)
+  for bar in 1..=60 {
+    size = Bounds { x: 1 + rng.below(@x / 2), y: 1 + rng.below(@y / 2), z: 1 + rng.below(@z / 2) }
+    x = 1 + rng.below(@x - size.x + 1)
+    y = 1 + rng.below(@y - size.y + 1)
+    z = 1 + rng.below(@z - size.z + 1)
+    cubes = size.cubes().map(cube => Point { x: cube.x + x, y: cube.y + y, z: cube.z + z })
+    part.set_all(cubes, bar % 3 == 0)
+  }
+
+  part
+}
 
 // Whether a cube could leave the box in this direction, if only the part were there.
 pub fn sees_out(part: Part, cube: Point, direction: Direction) -> Bool {
