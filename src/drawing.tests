@@ -1,4 +1,5 @@
 import tasks
+import ./samples { Scatter }
 
 fn cubes_of(text: Str) -> List<(Int, Int, Int)> {
   part = parse(text)
@@ -14,6 +15,17 @@ test "a cube's place is its column, row and layer, inside a wall" {
   text = "..#\n...\n\n...\n#.."
   expect cubes_of(text) == [(3, 1, 1), (1, 2, 2)]
   expect parse(text).bounds == Bounds { x: 5, y: 4, z: 4 }
+}
+
+test "the part has just the cubes that were drawn" (scatter: Scatter) {
+  Scatter { x, y, z, .. } = scatter
+  var drawn = List<(Int, Int, Int)>()
+  for at, cell in scatter.drawing().replace("\n", "").bytes {
+    if cell == '#' { drawn.push((at % x + 1, at / x % y + 1, at / (x * y) + 1)) }
+  }
+
+  expect cubes_of(scatter.drawing()) == drawn
+  expect scatter.part().bounds == Bounds { x: x + 2, y: y + 2, z: z + 2 }
 }
 
 test "comments, extra blank lines and an editor's habits change nothing" {

@@ -67,10 +67,28 @@ fn paragraph(text: Str, start: Str) -> List<List<Text>> {
   found.lines()[1..].map(line => line.words().map(word => "{word}"))
 }
 
+fn counts_of(plan: Plan) -> Text {
+  to_fill = plan.mold.cubes_to_fill().size
+  "{plan.axis.name} {plan.gap_count} {plan.trapped_cubes} {plan.insert_count()} {to_fill}"
+}
+
+// Names a direction by what a step does to a cube's place.
+fn sign_and_axis(direction: Direction) -> Text {
+  Point { x, y, z } = Point { x: 0, y: 0, z: 0 }.moved(direction, 1)
+  sign = if x + y + z > 0 { "+" } else { "-" }
+  axis = if x != 0 { "x" } else if y != 0 { "y" } else { "z" }
+  sign + axis
+}
+
 fn expect_it_reads_back(survey: Survey) {
   mold = survey.chosen().mold
   printed = write(survey)
+  expect printed.starts_with("Best direction: {survey.chosen().axis.name} (")
+  expect paragraph(printed, "Axis").map(words => words[..5].join(" "))
+    == survey.tried.map(counts_of)
+
   steps = paragraph(printed, "Order")
+  expect steps.map(step => step[3]) == mold.pulls.map(sign_and_axis)
   expect steps.map(step => step[4]) == mold.pulls.map(direction => "({direction.name})")
 
   var sizes = List.filled(steps.size, 0), to_fill = List<Text>()
@@ -95,6 +113,7 @@ fn expect_it_reads_back(survey: Survey) {
 
 test "what's printed reads back as the chosen mold" (scatter: Scatter) {
   expect_it_reads_back(plans.survey(scatter.part(), [:z, :y, :x]))
+  expect_it_reads_back(plans.survey(scatter.part(), [:z, :y, :x], 1))
 }
 
 test "the map stays in columns when the letters run out" {
