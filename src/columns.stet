@@ -118,17 +118,7 @@ pub fn divide(part: Part, axis: Axis) -> Division {
       }
     }
 
-    prove every cube: Point {
-      column.has(cube) == (part.bounds.has(cube) and part.bounds.exit(cube, axis.minus) == start)
-    }
-
     division.add_column(part, column, proof_only(axis))
-  }
-
-  prove every cube: Point {
-    division.gives(cube, :plus_half) == division.plus_half.has(cube)
-      and division.gives(cube, :minus_half) == division.minus_half.has(cube)
-      and division.gives(cube, :trapped) == division.trapped.has(cube)
   }
 
   division

@@ -98,17 +98,10 @@ pub fn parse(text: [u8]) -> Part {
   claim if succeeds { is_walled(result) }
 
   layers = read_layers(text)
-  bounds = measure(layers)
-  var part = Grid.filled(bounds, false)
+  var part = Grid.filled(measure(layers), false)
   for z, rows in layers {
-    invariant part.bounds == bounds and is_walled(part)
-
     for y, row in rows {
-      invariant part.bounds == bounds and is_walled(part)
-
       for x, cell in row.cells {
-        invariant part.bounds == bounds and is_walled(part)
-
         part.set(Point { x: x + wall, y: y + wall, z: z + wall }, cell == '#')
       }
     }

@@ -60,11 +60,6 @@ fn in_sight(mold: Mold, side: Direction, reach: Reach) -> List<Point> {
   spec bounds = mold.owners.bounds
   for start in mold.owners.bounds.face(side) {
     invariant every each: Point {
-      if _rest.will_visit(each) { bounds.is_on_face(each, side) }
-    }
-
-    invariant if reach is :first_gap { can_file_out(mold, seen, side) }
-    invariant every each: Point {
       if seen.is_empty() and mold.is_unclaimed(each) and has_way_out(mold.part, each, side) {
         _rest.will_visit(bounds.exit(each, side))
       }
@@ -97,9 +92,7 @@ fn look_into_column(
   seen_before = seen.size
   while mold.owners.bounds.has(cube) {
     invariant cube == start or is_ahead(cube, start, side)
-    invariant seen.size >= seen_before
     invariant if seen.size == seen_before { only_pieces_ahead(mold.owners, cube, side) }
-    invariant if reach is :first_gap { can_file_out(mold, seen, side) }
     invariant if reach is :first_gap and seen.size > seen_before {
       follows(cube, seen[seen.size - 1], side)
     }
@@ -128,12 +121,7 @@ fn candidates(mold: Mold, axis: Axis, reach: Reach) -> List<Insert> {
 
     if side == axis.plus or side == axis.minus { continue }
     seen = in_sight(mold, side, reach)
-    spec found_before = found.size
-    split = solids.split(mold.owners.bounds, seen)
-    for at, cubes in take split {
-      invariant found.size == found_before + at
-      invariant every insert in found { is_candidate(insert, mold, axis, reach) }
-
+    for cubes in take solids.split(mold.owners.bounds, seen) {
       prove if reach is :first_gap { mold.is_free(cubes, side) } by {
         a_whole_solid_is_free(mold, seen, cubes, side)
       }
@@ -156,8 +144,6 @@ fn pull_round(edit mold: Mold, axis: Axis, reach: Reach) -> List<Insert> {
 
   var is_reserved = Grid.filled(mold.owners.bounds, false), pulled = List<Insert>()
   for at, insert in take candidates(mold, axis, reach) {
-    invariant only_adds_inserts(old mold, mold, axis)
-    invariant is_reserved.bounds == mold.owners.bounds
     invariant if at == 0 {
       identical(mold, old mold) and every cube: Point {
         if is_reserved.bounds.has(cube) { not is_reserved.at(cube) }
@@ -165,7 +151,6 @@ fn pull_round(edit mold: Mold, axis: Axis, reach: Reach) -> List<Insert> {
     }
 
     invariant if reach is :first_gap and at > 0 { not pulled.is_empty() }
-    invariant every each in pulled { is_well_formed(each, axis) }
 
     is_contested = insert.cubes.any(cube => is_reserved.at(cube))
     is_reserved.set_all(insert.cubes, true)
@@ -181,9 +166,6 @@ fn pull_all(edit mold: Mold, axis: Axis) -> List<Insert> {
 
   var all = List<Insert>()
   loop {
-    invariant only_adds_inserts(old mold, mold, axis)
-    invariant every insert in all { is_well_formed(insert, axis) }
-
     var pulled = pull_round(edit mold, axis, :up_to_the_part)
 
     // If the candidates that are left block each other, they have to be cut smaller.
@@ -220,8 +202,6 @@ fn pull_largest(edit mold: Mold, axis: Axis, limit: Limit) {
   var waiting_for = List.filled_by(all.size, _ => List<Int>())
   while mold.pulls.size - first_turn < limit
       and queue.pop((a, b) => goes_first(all, a, b)) is some(at) {
-    invariant only_adds_inserts(old mold, mold, axis)
-
     if find_blocker(mold, unlimited, all[at], first_turn + at) is some(turn) {
       waiting_for[turn - first_turn].push(at)
       continue

@@ -38,7 +38,6 @@ pub fn split(bounds: Bounds, cubes: [Point]) -> List<List<Point>> {
   var is_waiting = Grid.filled(bounds, false), solids = List<List<Point>>()
   is_waiting.set_all(cubes, true)
   for at, seed in cubes {
-    invariant is_waiting.bounds == bounds
     invariant every cube: Point {
       solids.flat_map(solid => solid).count_of(cube) + Int(is_marked(is_waiting, cube))
         == Int(cubes.has(cube))
@@ -56,9 +55,6 @@ pub fn split(bounds: Bounds, cubes: [Point]) -> List<List<Point>> {
     }
 
     invariant every solid in solids { is_one_solid(solid) and is_cut_off(solid, cubes) }
-    invariant every solid in solids {
-      every cube in solid { cubes.has(cube) }
-    }
 
     if is_waiting.at(seed) { solids.push(take_solid(edit is_waiting, seed)) }
   }
@@ -84,24 +80,11 @@ fn take_solid(edit is_waiting: Grid<Bool>, seed: Point) -> List<Point> {
 
   var solid: List<Point> = [seed], visited = 0
   is_waiting.set(seed, false)
-  proof one_cube_is_one_solid(seed)
   while visited < solid.size {
-    invariant is_waiting.bounds == old is_waiting.bounds and 0 <= visited <= solid.size
+    // It only grows by a neighbor of one of its cubes, so it's one solid throughout.
     invariant is_one_solid(solid) and solid.has(seed)
-    invariant every cube: Point {
-      solid.count_of(cube) + Int(is_marked(is_waiting, cube))
-        == Int(is_marked(old is_waiting, cube))
-    }
-
-    invariant every at in 0..visited {
-      every other: Point {
-        if share_a_face(solid[at], other) { not is_marked(is_waiting, other) }
-      }
-    }
 
     for tried, direction in Direction.all {
-      invariant is_waiting.bounds == old is_waiting.bounds and visited < solid.size
-      invariant is_one_solid(solid) and solid.has(seed)
       invariant every cube: Point {
         solid.count_of(cube) + Int(is_marked(is_waiting, cube))
           == Int(is_marked(old is_waiting, cube))

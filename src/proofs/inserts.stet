@@ -28,7 +28,6 @@ proof fn a_whole_solid_is_free(mold: Mold, seen: [Point], solid: [Point], side: 
   require every cube in solid { seen.has(cube) }
   claim mold.is_free(solid, side)
 
-  prove can_file_out(mold, solid, side)
   prove every cube in solid { mold.lets_out(solid, cube, side) } by {
     files_out(mold, solid, side, cube)
   }

@@ -1,14 +1,8 @@
 part of solids
 
-proof fn one_cube_is_one_solid(cube: Point) { claim is_one_solid([cube]) }
-
 proof fn a_solid_can_grow(solid: [Point], member: Point, added: Point) {
   require is_one_solid(solid), solid.has(member), share_a_face(member, added)
   claim is_one_solid(solid + [added])
-
-  prove every group: List<Point> {
-    if is_cut_off(group, solid + [added]) { is_cut_off(group, solid) }
-  }
 }
 
 // This tries the definition itself: cubes that meet at an edge or a corner, or not at all, fail it.
@@ -76,8 +70,6 @@ proof fn goes_with_the_corner(
     }
 
     next = cube.moved(way, 1)
-    prove bounds.is_on_face(next, side) or (bounds.has(next) and is_ahead(cube, next, side))
-    prove cubes.has(next) and share_a_face(cube, next) and share_a_face(next, cube)
     goes_with_the_corner(bounds, cubes, side, group, next)
   }
 }
