@@ -70,19 +70,37 @@ with less filling. A million cubes usually take a second or less, and a cloud of
 
 ## What's proved and what's tested
 
-Proved, of every plan that's made:
+The proofs start at the part as it was read, and hold for any size. They say what's true of a plan
+once it's made, and not that every run ends with one.
+
+Proved, of every plan:
 
 - Each piece slides out in its turn without passing through the part, the filling or a remaining
-  piece. The search only proposes pieces. Each is checked as it's added, on every run, and that
-  check is proved to let no blocked piece in.
+  piece. Each is checked as it's added, on every run, and that check is proved to let no blocked
+  piece in and to refuse no free one.
+- The halves always pass that check. They come off first, and hold every empty cube but the trapped
+  ones. Inserts hold only trapped cubes, and slide sideways.
 - Each cube in the mold box has exactly one owner, and the part owns just the cubes that were read
   from the drawing.
-- No plan that was tried has a lower count of cubes to fill than the chosen one, or the same count
-  with fewer inserts.
+- Each piece is one solid, joined face to face.
+- Without `--max-inserts`, only cubes that the part hides from all six sides are filled. With it,
+  no plan has more inserts than it allows.
+
+Proved, of the choice and the report:
+
+- No plan that was tried has fewer cubes to fill than the chosen one. A tie goes to fewer inserts,
+  then to the lower count of trapped cubes, and then to the axis that was tried first.
+- The report's list of filling has one line for each cube that the chosen plan fills, and no
+  others. The number of those lines is the count in its heading, by which the plans were compared.
+- A cube in that list is marked "not joined to the part" just when no cube of its lump of filling
+  shares a face with the part.
 
 Only tested, on examples and on random parts:
 
-- Reading the drawing, counting gaps and filling, and that the report shows the chosen plan.
-- That the halves always pass the check, and that each piece is one solid.
-- That inserts hold only trapped cubes, slide sideways and keep to `--max-inserts`.
-- That without `--max-inserts`, only cubes that the part hides from all six sides are filled.
+- Reading the drawing and the options, trying z before y before x, and printing the report.
+- The counts of trapped gaps and trapped cubes.
+- The rest of the report: its wording, the best direction, the two tables and the map.
+- That a limit on inserts is used up where that saves filling, each time on the largest insert that
+  can slide. That the insert picked this way is free is also checked on every run, by a panic.
+- That a run ends, and doesn't panic. Plans are tested on random parts of up to 24 cubes on a side,
+  the reader and the report on up to 7, and the built program on two parts of a million cubes.
