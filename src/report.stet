@@ -81,10 +81,11 @@ spec fn line_for(cube: Point, is_attached: Bool) -> [u8] {
     + if is_attached { "\n".bytes } else { " (not joined to the part)\n".bytes }
 }
 
-fn in_drawing_order(cubes: [Point]) -> List<Point> {
-  claim is_permutation(result, cubes)
+fn in_drawing_order(take cubes: List<Point>) -> List<Point> {
+  claim is_permutation(result, old cubes)
 
-  cubes.sorted_by(cube => (cube.z, cube.y, cube.x))
+  cubes.sort_by(cube => (cube.z, cube.y, cube.x))
+  cubes
 }
 
 spec fn lines_for(lump: Lump) -> [u8] {
@@ -102,13 +103,13 @@ fn filling(mold: Mold) -> Text {
   }
 
   var text = fill_heading(mold.filling())
-  for lump in lumps.find(mold) { add_lump(edit text, lump) }
+  for lump in take lumps.find(mold) { add_lump(edit text, lump) }
 
   text
 }
 
-fn add_lump(edit text: Text, lump: Lump) {
-  claim text.bytes == (old text).bytes + lines_for(lump)
+fn add_lump(edit text: Text, take lump: Lump) {
+  claim text.bytes == (old text).bytes + lines_for(old lump)
 
   for cube in in_drawing_order(lump.cubes) {
     text.add("  x={cube.x} y={cube.y} z={cube.z}")
