@@ -48,6 +48,13 @@ test "a mistake is named with its line" {
     == "the drawing has no cubes (draw each one as #)"
 }
 
+test "a comment can't swallow the rows after a lone CR" {
+  expect complaint("### ; base\r###\r\r###\r#.#\r")
+    == "line 1, column 11: a line has to end with LF or CR LF, and not with CR alone"
+  expect complaint("###\n; the hole\r#.#\n###\n")
+    == "line 2, column 11: a line has to end with LF or CR LF, and not with CR alone"
+}
+
 test "damaged input is read or refused, and never panics or hangs" (position: u16, new_byte: u8?) {
   var input = copy "; a step\n##\n#.\n\n#. ; top\n..\n".bytes
   index = Int(position) % input.size
