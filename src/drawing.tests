@@ -1,3 +1,4 @@
+import random
 import tasks
 import ./samples { Scatter }
 
@@ -36,6 +37,30 @@ test "comments, extra blank lines and an editor's habits change nothing" {
     "; a step\n#  ; café\n; still layer 1\n.\n\n; layer 2\n.\t\n#",
   )
   expect cubes_of(text) == [(1, 1, 1), (1, 2, 2)]
+}
+
+// The same drawing with comments here and there, beside rows and between them.
+fn annotated(text: Str, line_end: Str, seed: u32) -> Text {
+  var rng = random.new(seed), written = ""
+  for line in text.lines() {
+    if rng.below(4) == 0 { written.add("; like #.#{line_end}") }
+    written.add(line)
+    if not line.is_empty() and rng.below(3) == 0 { written.add(" ; #") }
+    written.add(line_end)
+  }
+
+  written
+}
+
+test "however its lines end, a drawing is read whole or refused" (scatter: Scatter, seed: u32) {
+  line_end = each("\n", "\r\n", "\r\r\n", "\r")
+  part = parse(annotated(scatter.drawing(), line_end, seed)) catch _ {
+    expect line_end == "\r"
+    return
+  }
+
+  expect part.bounds == scatter.part().bounds
+  expect part.cubes_with(true) == scatter.part().cubes_with(true)
 }
 
 test "a mistake is named with its line" {
