@@ -29,6 +29,7 @@
 - The box is the whole drawing and its wall, so a margin of `.` makes the walls thicker.
 - A piece moves in one straight line, and may rub along a face. Draft, friction, strength and the
   pouring hole aren't considered.
+- Lines end with LF or CR LF. A lone CR with more text after it is refused, even in a comment.
 - A drawing may hold several separate bodies, which share one mold. One with no cubes is refused.
 - Filling that isn't joined to the part, even through other filling, is listed with a warning.
 - Under `--max-inserts`, a plan keeps inserts of the unlimited plan, each time the largest that can

@@ -27,6 +27,7 @@ pub spec fn has_way_out(part: Part, cube: Point, direction: Direction) -> Bool {
 
 pub type Mistake =
   | unknown_character(line: Int, column: Int)
+  | lone_return(line: Int, column: Int)
   | uneven_row(line: Int, found: Int, expected: Int)
   | uneven_layer(line: Int, found: Int, expected: Int)
   | no_cubes
@@ -34,6 +35,8 @@ pub type Mistake =
 pub fn Mistake.message(self) -> Text {
   match self {
     :unknown_character(line, column) => "line {line}, column {column}: expected # or ."
+    :lone_return(line, column) =>
+      "line {line}, column {column}: a line has to end with LF or CR LF, and not with CR alone"
     :uneven_row(line, found, expected) =>
       "line {line}: this row is {found} wide, but the first row is {expected} wide"
     :uneven_layer(line, found, expected) => "line {line}: this layer has {found.with_noun("row", "rows")}, but the first layer has {expected}"
@@ -49,6 +52,10 @@ fn read_layers(text: [u8]) -> List<List<Row>> {
   var layers = List<List<Row>>(), is_in_layer = false, line = 0
   for characters in (text.strip_prefix("\u{feff}") else text).split('\n') {
     line += 1
+
+    // An editor may show this as a new line, and a comment would hide the rows that follow it.
+    if characters.trim_end().find('\r') is some(index) { fail Mistake.lone_return(line, index + 1) }
+
     (drawn, comment) = characters.cut(';')
     cells = drawn.trim_end()
     if cells.is_empty() {
