@@ -1,20 +1,44 @@
 #!/bin/sh
-# Runs the built program, $PROGRAM, on long thin parts. Each takes about a second, or else far
-# longer if the work grows with the square of the length.
+# Runs the built program, $PROGRAM, on long thin parts that point in each of the six directions.
+# Each run takes about a second, or else far longer if the work grows with the square of the length.
 set -eu
 
-# A square pipe along x, with holes in its top that are unevenly spaced.
-awk 'BEGIN {
-  for (z = 0; z < 3; z++) {
-    for (y = 0; y < 3; y++) {
-      for (x = 0; x < 100000; x++) {
-        is_hole = z == 2 && (x % 9 == 1 || x % 9 == 3 || x % 9 == 6)
-        printf "%s", (y == 1 && (z == 1 || is_hole)) ? "." : "#"
+# A shape is an awk condition for where it's solid. u runs along it, v across it, and w upward.
+length=360000
+
+# A pipe that's closed at one end, with unevenly spaced holes in its top. The inserts in its bore
+# have to leave one behind another, and many a large one is behind a smaller.
+pipe='u == 0 || v != 1 || w == 0 || (w == 2 && u % 9 != 1 && u % 9 != 3 && u % 9 != 6)'
+
+# A channel that's open to one side. One long insert waits for a small one under each tab.
+channel='u == 0 || u == n - 1 || v == 0 || w == 0 || (w == 2 && (v == 1 || (v == 3 && u % 2 == 0)))'
+
+# Takes a shape, its width, its count of inserts, the axes of u, v and w, and 1 to turn it around.
+expect_quick() {
+  awk -v n="$length" -v width="$2" -v is_turned="$7" "BEGIN {
+    $4_size = n; $5_size = width; $6_size = 3
+    for (z = 0; z < z_size; z++) {
+      for (y = 0; y < y_size; y++) {
+        for (x = 0; x < x_size; x++) {
+          u = is_turned ? n - 1 - $4 : $4; v = is_turned ? width - 1 - $5 : $5; w = $6
+          printf \"%s\", ($1) ? \"#\" : \".\"
+        }
+        print \"\"
       }
-      print ""
+      print \"\"
     }
-    print ""
-  }
-}' > pipe
-timeout 20 "$PROGRAM" pipe --axis z > out || { echo "pipe: exit code $?"; exit 1; }
-grep -qE '^z +66667 +66667 +33334 +0  releases with inserts$' out || { head -n 6 out; exit 1; }
+  }" > part
+
+  # A run with a limit does the unlimited search first, so this times both.
+  timeout 20 "$PROGRAM" part --axis "$6" --max-inserts "$3" > out ||
+    { echo "exit code $? for: $*"; exit 1; }
+  grep -qE "^$6 .* $3 +0  releases with inserts\$" out ||
+    { echo "wrong plan for: $*"; head -n 4 out; exit 1; }
+}
+
+for axes in 'x y z' 'y z x' 'z x y'; do
+  for is_turned in 0 1; do
+    expect_quick "$pipe" 3 $((length / 3)) $axes $is_turned
+    expect_quick "$channel" 4 $((length / 2)) $axes $is_turned
+  done
+done
