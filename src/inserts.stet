@@ -8,7 +8,7 @@ import ./drawing { has_way_out }
 import ./grid { Grid }
 import ./mold { Mold, only_pieces_ahead }
 import ./solids { is_cut_off, is_one_solid }
-import ./space { Axis, Direction, Point, is_ahead, share_a_face }
+import ./space { Axis, Bounds, Direction, Point, is_ahead, share_a_face }
 
 // The most inserts that a mold may have.
 pub type Limit = Int where it >= 0, "can't be negative"
@@ -19,6 +19,11 @@ type Reach =
   | first_gap       // Only the outermost run of them, so nothing can be in the way.
 
 data Insert { side: Direction, cubes: List<Point> }
+
+// How far its leading cube is from the side that it leaves by.
+fn Insert.depth(self, bounds: Bounds) -> Int {
+  @cubes.map(cube => bounds.room_ahead(cube, @side)).min() else panic("an insert has cubes")
+}
 
 pub spec fn is_sideways(side: Direction, axis: Axis) -> Bool {
   side != axis.plus and side != axis.minus
@@ -143,6 +148,7 @@ fn pull_round(edit mold: Mold, axis: Axis, reach: Reach) -> List<Insert> {
   claim every insert in result { is_well_formed(insert, axis) }
 
   var is_reserved = Grid.filled(mold.owners.bounds, false), pulled = List<Insert>()
+  var blocked = List<Insert>()
   for at, insert in take candidates(mold, axis, reach) {
     invariant if at == 0 {
       identical(mold, old mold) and every cube: Point {
@@ -151,10 +157,25 @@ fn pull_round(edit mold: Mold, axis: Axis, reach: Reach) -> List<Insert> {
     }
 
     invariant if reach is :first_gap and at > 0 { not pulled.is_empty() }
+    invariant every each in blocked { is_well_formed(each, axis) }
 
     is_contested = insert.cubes.any(cube => is_reserved.at(cube))
     is_reserved.set_all(insert.cubes, true)
-    if not is_contested and mold.try_pull(insert.cubes, insert.side) { pulled.push(insert) }
+    if is_contested { continue }
+    if mold.try_pull(insert.cubes, insert.side) {
+      pulled.push(insert)
+    } else {
+      blocked.push(insert)
+    }
+  }
+
+  // Taken from the outside in, a whole row of them leaves now, and doesn't need a round for each.
+  blocked.sort_by_int(insert => insert.depth(mold.owners.bounds))
+  for insert in take blocked {
+    invariant only_adds_inserts(old mold, mold, axis)
+    invariant every each in pulled { is_well_formed(each, axis) }
+
+    if mold.try_pull(insert.cubes, insert.side) { pulled.push(insert) }
   }
 
   pulled

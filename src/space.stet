@@ -55,7 +55,7 @@ pub fn Bounds.length(self, axis: Axis) -> Length {
 }
 
 // How many cubes of the box are ahead of this one.
-pub spec fn Bounds.room_ahead(self, cube: Point, direction: Direction) -> Int {
+pub fn Bounds.room_ahead(self, cube: Point, direction: Direction) -> Int {
   match direction {
     :right => @x - 1 - cube.x
     :left => cube.x
