@@ -106,7 +106,7 @@ pub fn Mold.try_pull(edit self, cubes: [Point], direction: Direction) -> Bool {
   if not cubes.all(cube => @owners.at(cube) is :filling) { return false }
   turn = @pulls.size
   @owners.set_all(cubes, :piece(turn))
-  if not can_slide(@owners, cubes, turn, direction) {
+  if not can_slide(@owners, @pulls, cubes, direction) {
     @owners.set_all(cubes, :filling)
     return false
   }
@@ -132,18 +132,34 @@ pub spec fn only_pieces_ahead(owners: Grid<Owner>, cube: Point, direction: Direc
   }
 }
 
+// Whether each piece that has had its turn has only pieces in the way that it went.
+spec fn have_slid_out(owners: Grid<Owner>, pulls: [Direction]) -> Bool {
+  every cube: Point {
+    if owners.bounds.has(cube) and owners.at(cube) is :piece(turn) and 0 <= turn < pulls.size {
+      only_pieces_ahead(owners, cube, pulls[turn])
+    }
+  }
+}
+
 // A cube that's right behind another of its piece follows that one out, so it isn't walked.
-fn can_slide(owners: Grid<Owner>, cubes: [Point], turn: Int, direction: Direction) -> Bool {
+fn can_slide(
+  owners: Grid<Owner>,
+  pulls: [Direction],
+  cubes: [Point],
+  direction: Direction,
+) -> Bool {
+  proved require have_slid_out(owners, pulls)
   proved require every cube in cubes { owners.bounds.has(cube) }
   proved require every cube: Point {
-    if owners.bounds.has(cube) and owners.at(cube) == :piece(turn) { cubes.has(cube) }
+    if owners.bounds.has(cube) and owners.at(cube) == :piece(pulls.size) { cubes.has(cube) }
   }
 
   claim result == every cube in cubes { only_pieces_ahead(owners, cube, direction) }
 
+  turn = pulls.size
   for cube in cubes {
     if not is_follower(owners, cube, turn, direction)
-        and not has_only_pieces_ahead(owners, cube, direction) {
+        and not has_only_pieces_ahead(owners, pulls, cube, direction) {
       return false
     }
   }
@@ -160,8 +176,13 @@ fn is_follower(owners: Grid<Owner>, cube: Point, turn: Int, direction: Direction
   owners.bounds.has(next) and owners.at(next) == :piece(turn)
 }
 
-fn has_only_pieces_ahead(owners: Grid<Owner>, cube: Point, direction: Direction) -> Bool {
-  proved require owners.bounds.has(cube)
+fn has_only_pieces_ahead(
+  owners: Grid<Owner>,
+  pulls: [Direction],
+  cube: Point,
+  direction: Direction,
+) -> Bool {
+  proved require owners.bounds.has(cube), have_slid_out(owners, pulls)
   claim result == only_pieces_ahead(owners, cube, direction)
 
   var ahead = cube.moved(direction, 1)
@@ -175,7 +196,10 @@ fn has_only_pieces_ahead(owners: Grid<Owner>, cube: Point, direction: Direction)
       }
     }
 
-    if owners.at(ahead) is not :piece(_) { return false }
+    :piece(turn) = owners.at(ahead) else return false
+
+    // An earlier piece that slid this way has shown that the rest of the path is clear.
+    if pulls.get(turn) == direction { return true }
     ahead = ahead.moved(direction, 1)
   }
 
