@@ -196,19 +196,21 @@ fn pull_all(edit mold: Mold, axis: Axis) -> List<Insert> {
   }
 }
 
-// The turn of a piece of the unlimited mold that's in this one's way and hasn't been pulled yet.
-fn find_blocker(mold: Mold, unlimited: Mold, insert: Insert, own_turn: Int) -> Int? {
+// The turns of the other pieces that this one has to wait for. It leaves out those that are beyond
+// a piece that slides the same way, since that piece waits for them.
+fn blockers(mold: Mold, insert: Insert, own_turn: Int) -> Set<Int> {
+  var turns = Set<Int>()
   for cube in insert.cubes {
     var ahead = cube.moved(insert.side, 1)
     while mold.owners.bounds.has(ahead) {
-      :piece(turn) = unlimited.owners.at(ahead) else panic("only pieces are ahead of a piece")
-      if turn == own_turn { break }
-      if mold.owners.at(ahead) is :filling { return turn }
+      :piece(turn) = mold.owners.at(ahead) else panic("only pieces are ahead of a piece")
+      if turn != own_turn { turns.add(turn) }
+      if mold.pulls[turn] == insert.side { break }
       ahead = ahead.moved(insert.side, 1)
     }
   }
 
-  none
+  turns
 }
 
 // Of the inserts that a mold with no limit would have, keeps pulling the largest that can slide.
@@ -219,17 +221,26 @@ fn pull_largest(edit mold: Mold, axis: Axis, limit: Limit) {
   first_turn = mold.pulls.size
   var unlimited = copy mold
   all = pull_all(edit unlimited, axis)
-  var queue = Heap.of(List.filled_by(all.size, at => at), (a, b) => goes_first(all, a, b))
+  var blockers_left = List.filled(all.size, 0)
   var waiting_for = List.filled_by(all.size, _ => List<Int>())
-  while mold.pulls.size - first_turn < limit
-      and queue.pop((a, b) => goes_first(all, a, b)) is some(at) {
-    if find_blocker(mold, unlimited, all[at], first_turn + at) is some(turn) {
+  var queue = Heap.of(List<Int>(), (a, b) => goes_first(all, a, b))
+  for at, insert in all {
+    for turn in blockers(unlimited, insert, first_turn + at) {
+      if turn < first_turn { continue }  // The halves have gone already.
       waiting_for[turn - first_turn].push(at)
-      continue
+      blockers_left[at] += 1
     }
 
+    if blockers_left[at] == 0 { queue.push(at, (a, b) => goes_first(all, a, b)) }
+  }
+
+  while mold.pulls.size - first_turn < limit
+      and queue.pop((a, b) => goes_first(all, a, b)) is some(at) {
     if not mold.try_pull(all[at].cubes, all[at].side) { panic("nothing was in this insert's way") }
-    for freed in waiting_for[at] { queue.push(freed, (a, b) => goes_first(all, a, b)) }
+    for behind in waiting_for[at] {
+      blockers_left[behind] -= 1
+      if blockers_left[behind] == 0 { queue.push(behind, (a, b) => goes_first(all, a, b)) }
+    }
   }
 }
 
