@@ -21,7 +21,8 @@ or option, and with 3 if the output couldn't be written.
 ## Drawing a part
 
 Draw the layers from the bottom up, each seen from above, with a blank line between them. `#` is a
-cube, `.` is none, and `;` begins a comment. All layers have the same size. This is a cup:
+cube, `.` is none, and `;` begins a comment. A line with only a comment isn't blank, so it doesn't
+end a layer. All layers have the same size. This is a cup:
 
     ###
     ###
@@ -66,7 +67,10 @@ that slide off sideways after both halves. A map of each layer follows, in which
      + + + + + + +
 
 The search for inserts is greedy, so a mold with fewer may exist, or under `--max-inserts`, one
-with less filling. A million cubes usually take a second or less, and a cloud of specks about ten.
+with less filling.
+
+A million cubes usually take a second or two. Where many inserts block one another, as in a cloud
+of specks or under nested rings, they take about ten, and the time grows faster than the part.
 
 ## What's proved and what's tested
 
@@ -91,7 +95,7 @@ Proved, of the choice and the report:
 - No plan that was tried has fewer cubes to fill than the chosen one. A tie goes to fewer inserts,
   then to the lower count of trapped cubes, and then to the axis that was tried first.
 - The report's list of filling has one line for each cube that the chosen plan fills, and no
-  others. The number of those lines is the count in its heading, by which the plans were compared.
+  others. The number of those lines is the count by which the plans were compared.
 - A cube in that list is marked "not joined to the part" just when no cube of its lump of filling
   shares a face with the part.
 
@@ -99,8 +103,10 @@ Only tested, on examples and on random parts:
 
 - Reading the drawing and the options, trying z before y before x, and printing the report.
 - The counts of trapped gaps and trapped cubes.
-- The rest of the report: its wording, the best direction, the two tables and the map.
+- The rest of the report: its wording, the best direction, the two tables, the number in the
+  heading of the filling, and the map.
 - That a limit on inserts is used up where that saves filling, each time on the largest insert that
   can slide. That the insert picked this way is free is also checked on every run, by a panic.
 - That a run ends, and doesn't panic. Plans are tested on random parts of up to 24 cubes on a side,
-  the reader and the report on up to 7, and the built program on two parts of a million cubes.
+  the reader and the report on up to 7, and the built program on two parts of a million cubes and
+  two that are 360,000 long.
