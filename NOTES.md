@@ -8,6 +8,21 @@
 - **Do inserts come out before or after the halves?** The spec gives the halves the surrounding
   space and the inserts "what remains". So inserts are loose pieces that hold only trapped cubes,
   and they slide off after both halves. Nothing cuts a channel through a half, or pins an insert.
+  So a pipe with four holes in its top, opened along z, takes five inserts and not one core.
+- **Should a line with only a comment end a layer?** It doesn't. If `; layer 2` stands in place of
+  the blank line, the layers are read as one flat layer with no warning, and a sealed hollow
+  "releases with two halves". Ending the layer there would misread a comment among a layer's rows.
+  The safe alternative is to refuse a comment line between two rows.
+- **Should `--max-inserts` look ahead?** It doesn't. With an insert of 21 cubes behind one of 1, and
+  two others of 2, a limit of 2 keeps the two others and fills 22 cubes, where 4 would do. Even
+  without a limit, a part may take one more insert when it's drawn with x and y swapped. A wider
+  search would be slower, and the spec only asks for the best "among the plans tried".
+- **Should a part in several bodies get a warning?** It gets none, even if cubes meet only at an
+  edge, or if the filling joins two bodies, as with a ball in a sealed cage.
+- **Is speed worth more inserts on a tangled part?** Inserts that block each other are cut apart a
+  layer at a time, with a new search after each. A trench of 12,000 x 7 x 3 under 2,000 rings with
+  islands takes 20 seconds, and twice the length takes four times as long. Cutting all the layers
+  at once would be quicker, but could make more inserts.
 
 ## Rules that must always hold
 
@@ -33,4 +48,4 @@
 - A drawing may hold several separate bodies, which share one mold. One with no cubes is refused.
 - Filling that isn't joined to the part, even through other filling, is listed with a warning.
 - Under `--max-inserts`, a plan keeps inserts of the unlimited plan, each time the largest that can
-  slide.
+  slide. Of two that are as large, it keeps the one that's earlier in the unlimited plan.
