@@ -100,10 +100,6 @@ pub fn divide(part: Part, axis: Axis) -> Division {
   var division = Division {}
   for start in part.bounds.face(axis.minus) {
     invariant every cube: Point {
-      if _rest.will_visit(cube) { part.bounds.is_on_face(cube, axis.minus) }
-    }
-
-    invariant every cube: Point {
       every share: Share {
         division.gives(cube, share)
           == (share_of(part, axis, cube) == share

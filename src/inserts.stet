@@ -172,9 +172,6 @@ fn pull_round(edit mold: Mold, axis: Axis, reach: Reach) -> List<Insert> {
   // Taken from the outside in, a whole row of them leaves now, and doesn't need a round for each.
   blocked.sort_by_int(insert => insert.depth(mold.owners.bounds))
   for insert in take blocked {
-    invariant only_adds_inserts(old mold, mold, axis)
-    invariant every each in pulled { is_well_formed(each, axis) }
-
     if mold.try_pull(insert.cubes, insert.side) { pulled.push(insert) }
   }
 

@@ -85,6 +85,7 @@ fn take_solid(edit is_waiting: Grid<Bool>, seed: Point) -> List<Point> {
     invariant is_one_solid(solid) and solid.has(seed)
 
     for tried, direction in Direction.all {
+      // Each cube that was waiting is still waiting, or else is in the solid once.
       invariant every cube: Point {
         solid.count_of(cube) + Int(is_marked(is_waiting, cube))
           == Int(is_marked(old is_waiting, cube))
