@@ -34,6 +34,15 @@ test "input that can't be used exits with 2" with scenarios {
   })
 }
 
+test "layers with only a comment line between them get no plan" with scenarios {
+  with_tool(() => {
+    sealed = "; layer 1\n###\n###\n###\n; layer 2\n###\n#.#\n###\n; layer 3\n###\n###\n###\n"
+    stderr = "mold-check: line 5: a comment line between two rows: "
+      + "add a blank line to end the layer, or put the comment beside a row\n"
+    expect run_command("", input: sealed) == CommandResult { exit_code: 2, stderr }
+  })
+}
+
 test "the options narrow the plans that are tried" with scenarios {
   with_tool(() => {
     expect run_command("die --axis y --max-inserts 1").stdout.lines()[..5] == [
