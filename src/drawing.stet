@@ -25,6 +25,27 @@ pub spec fn has_way_out(part: Part, cube: Point, direction: Direction) -> Bool {
   }
 }
 
+spec fn lines_of(text: [u8]) -> List<List<u8>> {
+  (text.strip_prefix("\u{feff}") else text).parts('\n')
+}
+
+spec fn is_row(line: [u8]) -> Bool { line.cut(';').0.any(byte => not byte.is_space()) }
+spec fn is_comment_line(line: [u8]) -> Bool { line.has(';') and not is_row(line) }
+
+// Whether there's a row at `start`, and only comment lines between it and `end`.
+spec fn is_row_then_comments(lines: [List<u8>], start: Int, end: Int) -> Bool {
+  0 <= start < end <= lines.size
+    and is_row(lines[start])
+    and every at in start + 1..end { is_comment_line(lines[at]) }
+}
+
+// Whether two rows have one or more comment lines between them, and nothing else.
+spec fn has_comment_between_rows(lines: [List<u8>]) -> Bool {
+  any below in 0..lines.size {
+    is_row(lines[below]) and any above in 0..below - 1 { is_row_then_comments(lines, above, below) }
+  }
+}
+
 pub type Mistake =
   | unknown_character(line: Int, column: Int)
   | lone_return(line: Int, column: Int)
@@ -103,6 +124,9 @@ fn measure(layers: [List<Row>]) -> Bounds {
 
 pub fn parse(text: [u8]) -> Part {
   claim if succeeds { is_walled(result) }
+
+  // There's no telling whether such a comment was meant to end a layer.
+  claim if has_comment_between_rows(lines_of(text)) { fails }
 
   layers = read_layers(text)
   var part = Grid.filled(measure(layers), false)
