@@ -9,10 +9,9 @@
   space and the inserts "what remains". So inserts are loose pieces that hold only trapped cubes,
   and they slide off after both halves. Nothing cuts a channel through a half, or pins an insert.
   So a pipe with four holes in its top, opened along z, takes five inserts and not one core.
-- **Should a line with only a comment end a layer?** It doesn't. If `; layer 2` stands in place of
-  the blank line, the layers are read as one flat layer with no warning, and a sealed hollow
-  "releases with two halves". Ending the layer there would misread a comment among a layer's rows.
-  The safe alternative is to refuse a comment line between two rows.
+- **Is a comment after a form feed a comment line?** The rule names only spaces and tabs. But the
+  reader takes a form feed for white space everywhere else, and such a line would merge two layers
+  just as silently, against rule 3. So between two rows it's refused too.
 - **Should `--max-inserts` look ahead?** It doesn't. With an insert of 21 cubes behind one of 1, and
   two others of 2, a limit of 2 keeps the two others and fills 22 cubes, where 4 would do. Even
   without a limit, a part may take one more insert when it's drawn with x and y swapped. A wider
@@ -33,6 +32,7 @@
 4. The chosen direction needs the least filling among the plans tried.
 5. Each piece is one solid, joined face to face, so that I can make it and pull it.
 6. Unless I limit the inserts, I'm never told to fill a cube that a straight pull could free.
+7. Two rows with only comment lines between them never get a plan.
 
 ## Other rules
 
@@ -45,6 +45,9 @@
 - A piece moves in one straight line, and may rub along a face. Draft, friction, strength and the
   pouring hole aren't considered.
 - Lines end with LF or CR LF. A lone CR with more text after it is refused, even in a comment.
+- Comment lines between two rows are refused with the number of the first. A wrong character or a
+  lone CR is reported instead if it comes no later than the row that follows them. Otherwise they go
+  before any other mistake, such as uneven rows, uneven layers or no cubes.
 - A drawing may hold several separate bodies, which share one mold. One with no cubes is refused.
 - Filling that isn't joined to the part, even through other filling, is listed with a warning.
 - Under `--max-inserts`, a plan keeps inserts of the unlimited plan, each time the largest that can

@@ -21,8 +21,7 @@ or option, and with 3 if the output couldn't be written.
 ## Drawing a part
 
 Draw the layers from the bottom up, each seen from above, with a blank line between them. `#` is a
-cube, `.` is none, and `;` begins a comment. A line with only a comment isn't blank, so it doesn't
-end a layer. All layers have the same size. This is a cup:
+cube, `.` is none, and `;` begins a comment. All layers have the same size. This is a cup:
 
     ###
     ###
@@ -34,6 +33,13 @@ end a layer. All layers have the same size. This is a cup:
 
 x counts columns from the left, y rows from the back (the top of the page), and z layers from the
 bottom, each from 1. The mold box adds a wall one cube thick all around, so it starts at 0.
+
+A line with only a comment may come before the first row, after the last, or before or after a blank
+line. If two rows have only comment lines between them, the drawing is refused, since there's no
+telling whether the layer was meant to end there. Add a blank line, or put the comment beside a row.
+
+That can't catch every missing blank line. Only a blank line ends a layer, so rows with nothing
+between them are one layer, whatever a comment beside them says.
 
 ## Reading the plan
 

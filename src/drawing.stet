@@ -49,6 +49,7 @@ spec fn has_comment_between_rows(lines: [List<u8>]) -> Bool {
 pub type Mistake =
   | unknown_character(line: Int, column: Int)
   | lone_return(line: Int, column: Int)
+  | comment_between_rows(line: Int)
   | uneven_row(line: Int, found: Int, expected: Int)
   | uneven_layer(line: Int, found: Int, expected: Int)
   | no_cubes
@@ -58,6 +59,8 @@ pub fn Mistake.message(self) -> Text {
     :unknown_character(line, column) => "line {line}, column {column}: expected # or ."
     :lone_return(line, column) =>
       "line {line}, column {column}: a line has to end with LF or CR LF, and not with CR alone"
+    :comment_between_rows(line) => "line {line}: a comment line between two rows: "
+      + "add a blank line to end the layer, or put the comment beside a row"
     :uneven_row(line, found, expected) =>
       "line {line}: this row is {found} wide, but the first row is {expected} wide"
     :uneven_layer(line, found, expected) => "line {line}: this layer has {found.with_noun("row", "rows")}, but the first layer has {expected}"
@@ -68,10 +71,22 @@ pub fn Mistake.message(self) -> Text {
 data Row { line: Int, cells: List<u8> }
 
 // Splits the text at blank lines. A `;` begins a comment, and a line that's only a comment
-// doesn't end a layer.
+// doesn't end a layer, but no more of that layer's rows may follow it.
 fn read_layers(text: [u8]) -> List<List<Row>> {
-  var layers = List<List<Row>>(), is_in_layer = false, line = 0
+  claim if has_comment_between_rows(lines_of(text)) { fails }
+  claim if fails Mistake.comment_between_rows(_) { has_comment_between_rows(lines_of(text)) }
+
+  spec lines = lines_of(text)
+  var layers = List<List<Row>>(), line = 0
+  var last_row_line: Int? = none  // This is none between layers.
   for characters in (text.strip_prefix("\u{feff}") else text).split('\n') {
+    invariant 0 <= line <= lines.size and _rest.remaining() == lines[line..]
+    invariant not has_comment_between_rows(lines[..line])
+    invariant if last_row_line is some(last) { is_row_then_comments(lines, last - 1, line) }
+    invariant every at in 0..line {
+      if is_row_then_comments(lines, at, line) { last_row_line is some(last) and last == at + 1 }
+    }
+
     line += 1
 
     // An editor may show this as a new line, and a comment would hide the rows that follow it.
@@ -80,7 +95,7 @@ fn read_layers(text: [u8]) -> List<List<Row>> {
     (drawn, comment) = characters.cut(';')
     cells = drawn.trim_end()
     if cells.is_empty() {
-      if comment is none { is_in_layer = false }
+      if comment is none { last_row_line = none }
       continue
     }
 
@@ -88,8 +103,12 @@ fn read_layers(text: [u8]) -> List<List<Row>> {
       fail Mistake.unknown_character(line, index + 1)
     }
 
-    if not is_in_layer { layers.push([]) }
-    is_in_layer = true
+    if last_row_line is some(last) and last + 1 < line {
+      fail Mistake.comment_between_rows(last + 1)
+    }
+
+    if last_row_line is none { layers.push([]) }
+    last_row_line = line
     layers[layers.size - 1].push(Row { line, cells })
   }
 
@@ -127,6 +146,7 @@ pub fn parse(text: [u8]) -> Part {
 
   // There's no telling whether such a comment was meant to end a layer.
   claim if has_comment_between_rows(lines_of(text)) { fails }
+  claim if fails Mistake.comment_between_rows(_) { has_comment_between_rows(lines_of(text)) }
 
   layers = read_layers(text)
   var part = Grid.filled(measure(layers), false)

@@ -34,19 +34,21 @@ test "comments, extra blank lines and an editor's habits change nothing" {
     "#\n.\n\n.\n#\n",
     "\n\n#\n.\n \n\n.\n#\n\n",
     "\u{feff}#\r\n.\r\n\r\n.\r\n#\r\n",
-    "; a step\n#  ; café\n; still layer 1\n.\n\n; layer 2\n.\t\n#",
+    "; a step\n#  ; café\n.\n; still layer 1\n\n; layer 2\n.\t\n#",
   )
   expect cubes_of(text) == [(1, 1, 1), (1, 2, 2)]
 }
 
-// The same drawing with comments here and there, beside rows and between them.
+// The same drawing with comments here and there, wherever they're allowed.
 fn annotated(text: Str, line_end: Str, seed: u32) -> Text {
-  var rng = random.new(seed), written = ""
+  var rng = random.new(seed), written = "", follows_row = false
   for line in text.lines() {
-    if rng.below(4) == 0 { written.add("; like #.#{line_end}") }
+    is_between_rows = follows_row and not line.is_empty()
+    if rng.below(4) == 0 and not is_between_rows { written.add("; like #.#{line_end}") }
     written.add(line)
     if not line.is_empty() and rng.below(3) == 0 { written.add(" ; #") }
     written.add(line_end)
+    follows_row = not line.is_empty()
   }
 
   written
@@ -71,6 +73,30 @@ test "a mistake is named with its line" {
   expect complaint("#\n#\n\n#") == "line 4: this layer has 1 row, but the first layer has 2"
   expect complaint(each("", "\n", "; #", "..\n.."))
     == "the drawing has no cubes (draw each one as #)"
+}
+
+fn comment_complaint(line: Int) -> Text {
+  "line {line}: a comment line between two rows: "
+    + "add a blank line to end the layer, or put the comment beside a row"
+}
+
+test "the first comment line between two rows is named" {
+  expect complaint("##\r\n##\r\n\r\n#.\r\n \t; a notch\r\n;\r\n##\r\n") == comment_complaint(5)
+  expect complaint("\u{feff}#\n; one\n#\n; two\n#") == comment_complaint(2)
+  expect complaint("#\n\u{c}; a new page\n#") == comment_complaint(2)
+}
+
+test "a comment line between rows gives way only to a bad character by the next row" {
+  expect complaint("##\n; a note\n#x\n") == "line 3, column 2: expected # or ."
+  expect complaint("##\n; a note\n##\n#x\n") == comment_complaint(2)
+  expect complaint("..\n...\n; nothing yet\n..\n") == comment_complaint(3)
+}
+
+test "only a blank line ends a layer, whatever the comments say" {
+  expect cubes_of("## ; layer 1\n#. ; layer 2\n") == [(1, 1, 1), (2, 1, 1), (1, 2, 1)]
+  labeled = "; layer 1\n###\n###\n###\n\n; layer 2\n###\n#.# ; the hollow\n###\n; layer 3\n\n"
+    + "###\n###\n###\n; the end\n"
+  expect parse(labeled) == parse(samples.sealed)
 }
 
 test "a comment can't swallow the rows after a lone CR" {
