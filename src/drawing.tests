@@ -99,6 +99,49 @@ test "only a blank line ends a layer, whatever the comments say" {
   expect parse(labeled) == parse(samples.sealed)
 }
 
+table Line        | text: Str {
+  row             | "# ; beside"
+  empty_wide_row  | ".."
+  wrong_row       | "x"
+  comment         | " \t; #"
+  comment_with_cr | ";\r#"
+  blank           | " "
+}
+
+// What's said of these lines, by the rules for comment lines. One that's allowed does just what a
+// blank line would do in its place.
+fn expected_complaint(lines: [Line]) -> Text {
+  for at, line in lines {
+    if line is :wrong_row { return Mistake.unknown_character(at + 1, 1).message() }
+    if line is :comment_with_cr { return Mistake.lone_return(at + 1, 2).message() }
+    if line is :comment | :blank { continue }
+    above = lines[..at].find_last_where(earlier => earlier is not :comment) else continue
+    if lines[above] is not :blank and lines[above + 1] is :comment {
+      return comment_complaint(above + 2)
+    }
+  }
+
+  complaint(with_comments_blanked(lines))
+}
+
+fn with_comments_blanked(lines: [Line]) -> Text {
+  lines.map(line => if line is :comment { "" } else { line.text }).join("\n")
+}
+
+test "any order of up to six lines is read, or refused for the right mistake" {
+  line_end = each("\n", "\r\n")
+  kinds = Line.all.size
+  for size in 0..=6 {
+    for number in 0..kinds.pow(size) {
+      lines = List.filled_by(size, at => Line.all[number / kinds.pow(at) % kinds])
+      text = lines.map(line => line.text).join(line_end)
+      expected = expected_complaint(lines)
+      expect (lines, complaint(text)) == (lines, expected)
+      if expected == "accepted" { expect parse(text) == parse(with_comments_blanked(lines)) }
+    }
+  }
+}
+
 test "a comment can't swallow the rows after a lone CR" {
   expect complaint("### ; base\r###\r\r###\r#.#\r")
     == "line 1, column 11: a line has to end with LF or CR LF, and not with CR alone"
