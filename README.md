@@ -112,7 +112,8 @@ Only tested, on examples and on random parts:
 - The rest of the report: its wording, the best direction, the two tables, the number in the
   heading of the filling, and the map.
 - That a limit on inserts is used up where that saves filling, each time on the largest insert that
-  can slide. That the insert picked this way is free is also checked on every run, by a panic.
+  can slide, and in a tie on the one that's earlier in the unlimited plan. That the insert picked
+  this way is free is also checked on every run, by a panic.
 - That a run ends, and doesn't panic. Plans are tested on random parts of up to 24 cubes on a side,
   the reader and the report on up to 7, and the built program on two parts of a million cubes and
   two that are 360,000 long.

@@ -172,6 +172,14 @@ test "a limit is spent on the largest inserts, even those found late" {
   expect [cubes_of(mold, 2).size, cubes_of(mold, 3).size, mold.filling()] == [10, 2, 1]
 }
 
+test "of two inserts that are as large, a limit keeps the earlier" {
+  notched = "###\n\n.#.\n\n###\n"
+  expect inserts_of(notched) == [(:right, 1), (:left, 1)]
+  mold = plan_along(drawing.parse(notched), :z, 1).mold
+  expect mold.pulls[2..] == [:right]
+  expect mold.cubes_to_fill() == [Point { x: 1, y: 1, z: 2 }]
+}
+
 test "each insert that's allowed saves filling, until none is left to save" (
   scatter: Scatter,
   axis: Axis,
@@ -205,7 +213,7 @@ fn could_slide(mold: Mold, piece: [Point], turn: Int, gone: [Int]) -> Bool {
 }
 
 // Each insert of the limited mold has to be one of the unlimited mold's, and the largest of those
-// that can slide by then.
+// that can slide by then. Of two that are as large, it's the one that's earlier there.
 fn expect_the_largest_are_kept(unlimited: Mold, limited: Mold) {
   pieces = List.filled_by(unlimited.pulls.size, turn => cubes_of(unlimited, turn))
   var gone: List<Int> = [0, 1]
@@ -214,16 +222,18 @@ fn expect_the_largest_are_kept(unlimited: Mold, limited: Mold) {
     kept = pieces.find(piece) else panic("the unlimited mold has no such insert")
     expect limited.pulls[turn] == unlimited.pulls[kept]
     for other, rival in pieces {
-      if rival.size > piece.size and not gone.has(other) {
-        expect not could_slide(unlimited, rival, other, gone)
-      }
+      is_better = rival.size > piece.size or (rival.size == piece.size and other < kept)
+      if is_better and not gone.has(other) { expect not could_slide(unlimited, rival, other, gone) }
     }
 
     gone.push(kept)
   }
 }
 
-test "a limit keeps the largest insert that can slide, each time" (scatter: Scatter, axis: Axis) {
+test "a limit keeps the largest insert that can slide, and the earliest in a tie" (
+  scatter: Scatter,
+  axis: Axis,
+) {
   part = scatter.part()
   unlimited = plan_along(part, axis, none)
   expect_the_largest_are_kept(unlimited.mold, plan_along(part, axis, unlimited.insert_count()).mold)
