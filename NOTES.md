@@ -2,26 +2,9 @@
 
 ## Open questions
 
-- **Is there a limit on inserts?** The spec gives none, so by default there is none. But then every
-  direction needs the same filling, namely the cubes that the part hides from all six sides, and the
-  number of inserts decides. "The least filling" only tells directions apart under `--max-inserts`.
-- **Do inserts come out before or after the halves?** The spec gives the halves the surrounding
-  space and the inserts "what remains". So inserts are loose pieces that hold only trapped cubes,
-  and they slide off after both halves. Nothing cuts a channel through a half, or pins an insert.
-  So a pipe with four holes in its top, opened along z, takes five inserts and not one core.
 - **Is a comment after a form feed a comment line?** The rule names only spaces and tabs. But the
   reader takes a form feed for white space everywhere else, and such a line would merge two layers
   just as silently, against rule 3. So between two rows it's refused too.
-- **Should `--max-inserts` look ahead?** It doesn't. With an insert of 21 cubes behind one of 1, and
-  two others of 2, a limit of 2 keeps the two others and fills 22 cubes, where 4 would do. Even
-  without a limit, a part may take one more insert when it's drawn with x and y swapped. A wider
-  search would be slower, and the spec only asks for the best "among the plans tried".
-- **Should a part in several bodies get a warning?** It gets none, even if cubes meet only at an
-  edge, or if the filling joins two bodies, as with a ball in a sealed cage.
-- **Is speed worth more inserts on a tangled part?** Inserts that block each other are cut apart a
-  layer at a time, with a new search after each. A trench of 12,000 x 7 x 3 under 2,000 rings with
-  islands takes 20 seconds, and twice the length takes four times as long. Cutting all the layers
-  at once would be quicker, but could make more inserts.
 
 ## Rules that must always hold
 
@@ -48,7 +31,11 @@
 - Comment lines between two rows are refused with the number of the first. A wrong character or a
   lone CR is reported instead if it comes no later than the row that follows them. Otherwise they go
   before any other mistake, such as uneven rows, uneven layers or no cubes.
-- A drawing may hold several separate bodies, which share one mold. One with no cubes is refused.
+- A drawing with no cubes is refused.
+- A part in several bodies gets one mold and no warning, even where the filling joins them.
 - Filling that isn't joined to the part, even through other filling, is listed with a warning.
+- There's no limit on inserts by default. Every direction then needs the same filling.
+- On a tangled part, fewer inserts matter more than speed.
 - Under `--max-inserts`, a plan keeps inserts of the unlimited plan, each time the largest that can
   slide. Of two that are as large, it keeps the one that's earlier in the unlimited plan.
+- `--max-inserts` doesn't look ahead, so it may fill a large insert that's behind a small one.
