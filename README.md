@@ -80,8 +80,13 @@ of specks or under nested rings, they take about ten, and the time grows faster 
 
 ## What's proved and what's tested
 
-The proofs start at the part as it was read, and hold for any size. They say what's true of a plan
-once it's made, and not that every run ends with one.
+The proofs hold for any size. Those about plans start at the part as it was read. They say what's
+true of a plan once it's made, and not that every run ends with one.
+
+Proved, of reading the drawing:
+
+- The reader refuses any drawing in which two rows have only comment lines between them, and refuses
+  no other for that reason.
 
 Proved, of every plan:
 
@@ -107,7 +112,8 @@ Proved, of the choice and the report:
 
 Only tested, on examples and on random parts:
 
-- Reading the drawing and the options, trying z before y before x, and printing the report.
+- The rest of reading the drawing: its cubes, which mistake is reported, and on which line.
+- Reading the options, the exit codes, trying z before y before x, and printing the report.
 - The counts of trapped gaps and trapped cubes.
 - The rest of the report: its wording, the best direction, the two tables, the number in the
   heading of the filling, and the map.
