@@ -2,9 +2,7 @@
 
 ## Open questions
 
-- **Is a comment after a form feed a comment line?** The rule names only spaces and tabs. But the
-  reader takes a form feed for white space everywhere else, and such a line would merge two layers
-  just as silently, against rule 3. So between two rows it's refused too.
+None.
 
 ## Rules that must always hold
 
@@ -16,12 +14,16 @@
 5. Each piece is one solid, joined face to face, so that I can make it and pull it.
 6. Unless I limit the inserts, I'm never told to fill a cube that a straight pull could free.
 7. Two rows with only comment lines between them never get a plan.
+8. Every core reaches the outside of the box, and can be pulled from the closed mold while every
+   other piece, the other cores included, is still in place.
+9. Unless I limit the inserts, cores never change which cubes I'm told to fill.
 
 ## Other rules
 
 - Among plans with the same filling, the one with fewer inserts wins, then the one with fewer
-  trapped cubes, and then z before y before x.
-- Opening along +z and along -z is one plan, so there are three. The plus half comes off first.
+  cores, then the one with fewer trapped cubes, and then z before y before x.
+- Opening along +z and along -z is one plan, so there are three. The plus half comes off before
+  the minus half.
 - In a column with none of the part, the halves meet in the middle of the box, and the plus half
   gets the odd cube.
 - The box is the whole drawing and its wall, so a margin of `.` makes the walls thicker.
@@ -31,11 +33,17 @@
 - Comment lines between two rows are refused with the number of the first. A wrong character or a
   lone CR is reported instead if it comes no later than the row that follows them. Otherwise they go
   before any other mistake, such as uneven rows, uneven layers or no cubes.
+- A form feed is white space, so a comment that follows one is still a comment line.
 - A drawing with no cubes is refused.
 - A part in several bodies gets one mold and no warning, even where the filling joins them.
 - Filling that isn't joined to the part, even through other filling, is listed with a warning.
 - There's no limit on inserts by default. Every direction then needs the same filling.
 - On a tangled part, fewer inserts matter more than speed.
-- Under `--max-inserts`, a plan keeps inserts of the unlimited plan, each time the largest that can
-  slide. Of two that are as large, it keeps the one that's earlier in the unlimited plan.
+- Under `--max-inserts`, a plan keeps inserts of the unlimited plan with the same cores, each time
+  the largest that can slide. Of two that are as large, it keeps the one that's earlier there.
 - `--max-inserts` doesn't look ahead, so it may fill a large insert that's behind a small one.
+- Without `--cores`, or with 0, a report doesn't mention cores. Above 0, its first table has the
+  column "Cores" even if no plan has one, but the map's key explains digits only if it shows some.
+- The counts of trapped gaps and trapped cubes include those that cores take. A half counts only the
+  cubes that it keeps.
+- A side whose core would cut a half is tried again after each core that's taken.
