@@ -62,6 +62,16 @@ pub fn split(bounds: Bounds, cubes: [Point]) -> List<List<Point>> {
   solids
 }
 
+pub fn hold_together(bounds: Bounds, cubes: [Point]) -> Bool {
+  claim result == is_one_solid(cubes)
+
+  seed = cubes.first() else return false
+  var is_waiting = Grid.filled(bounds, false)
+  is_waiting.set_all(cubes, true)
+  _ = take_solid(edit is_waiting, seed)
+  not cubes.any(cube => is_waiting.at(cube))
+}
+
 spec fn is_marked(grid: Grid<Bool>, cube: Point) -> Bool { grid.bounds.has(cube) and grid.at(cube) }
 
 fn take_solid(edit is_waiting: Grid<Bool>, seed: Point) -> List<Point> {
@@ -123,4 +133,11 @@ test "a shared face joins two cubes, and a shared edge doesn't" {
   cubes =
     [(0, 0, 0), (1, 1, 0), (0, 0, 1), (2, 1, 0), (2, 2, 0)].map(((x, y, z)) => Point { x, y, z })
   expect split(Bounds { x: 3, y: 3, z: 2 }, cubes).map(solid => solid.size) == [2, 3]
+}
+
+test "cubes hold together only if there are some, and faces join them all" {
+  bounds = Bounds { x: 2, y: 2, z: 1 }
+  cubes = [(0, 0), (1, 1), (1, 0)].map(((x, y)) => Point { x, y, z: 0 })
+  expect [0, 1, 2, 3].map(count => hold_together(bounds, cubes[..count]))
+    == [false, true, false, true]
 }
