@@ -71,7 +71,7 @@ pub spec fn Bounds.is_on_face(self, cube: Point, side: Direction) -> Bool {
 }
 
 // The last cube of the box that this one slides through.
-pub spec fn Bounds.exit(self, cube: Point, direction: Direction) -> Point {
+pub fn Bounds.exit(self, cube: Point, direction: Direction) -> Point {
   match direction {
     :right => Point { ..cube, x: @x - 1 }
     :left => Point { ..cube, x: 0 }
@@ -115,6 +115,19 @@ fn Block.between(low: Point, high: Point) -> Block {
   proved require low.x <= high.x, low.y <= high.y
 
   Block { low, high, upcoming: low }
+}
+
+// The smallest block that holds all these cubes.
+pub fn Block.around(cubes: [Point]) -> Block {
+  require cubes.size > 0
+
+  var low = cubes[0], high = cubes[0]
+  for cube in cubes {
+    low = Point { x: min(low.x, cube.x), y: min(low.y, cube.y), z: min(low.z, cube.z) }
+    high = Point { x: max(high.x, cube.x), y: max(high.y, cube.y), z: max(high.z, cube.z) }
+  }
+
+  Block.between(low, high)
 }
 
 pub spec fn Block.will_visit(self, cube: Point) -> Bool {

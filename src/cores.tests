@@ -1,0 +1,32 @@
+import ./columns
+import ./drawing
+import ./samples
+
+// The size of a side's first core and its count of trapped cubes, when the mold opens upward.
+fn measure(text: Str, side: Direction, reach: Reach) -> (Int, Int)? {
+  part = drawing.parse(text)
+  var is_trapped = Grid.filled(part.bounds, false)
+  is_trapped.set_all(columns.divide(part, :z).trapped, true)
+  core = try core_from(Mold.around(part), is_trapped, side, reach)
+  (core.cubes.size, core.trapped_cubes)
+}
+
+test "a side that reaches no trapped cube has no core" {
+  expect measure(each(samples.cup, samples.sealed), each(Direction.all), each(Reach.all)) is none
+}
+
+test "a pin goes to the deepest trapped cube, or else to the end of the first run" {
+  shelves = ".#.##.\n\n......\n\n.#.##."
+  expect measure(shelves, :right, :deepest) == (6, 3)
+  expect measure(shelves, :right, :first_run) == (4, 2)
+  expect measure(shelves, :left, :first_run) == (3, 1)
+}
+
+test "a pin stops at the part" {
+  expect measure("####\n\n.#..\n\n####", :right, :deepest) == (3, 2)
+}
+
+test "a plate is the smallest rectangle that holds the pins" {
+  pitted = "#####\n\n#.###\n\n###.#\n\n#####"
+  expect measure(pitted, each(:front, :back), each(Reach.all)) == (3 * 2 + 2, 2)
+}
