@@ -1,4 +1,3 @@
-import ./columns
 import ./drawing
 import ./samples
 

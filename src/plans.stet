@@ -1,25 +1,38 @@
 // Makes a plan for each axis that the mold might open along, and chooses among them.
 import ./columns { Division, share_of }
+import ./cores
 import ./drawing { Part, has_way_out, is_walled }
 import ./inserts { Limit, is_sideways }
-import ./mold { Mold }
+import ./mold { Mold, Owner }
 import ./space { Axis, Direction, Point }
 
-// The first two pieces of a plan's mold are its halves, plus and then minus.
+// A plan's mold has its cores first, then its halves, plus and then minus, and then its inserts.
 pub const half_count = 2
 
-pub data Plan { axis: Axis, mold: Mold, gap_count: Int, trapped_cubes: Int }
+pub data Plan { axis: Axis, mold: Mold, core_count: Size, gap_count: Int, trapped_cubes: Int }
 
-pub fn Plan.insert_count(self) -> Int { @mold.pulls.size - half_count }
+pub fn Plan.insert_count(self) -> Int { @mold.pulls.size - @core_count - half_count }
 
-// Whether the halves come off first, with all that they can take, and the rest slide sideways.
-spec fn Plan.is_halves_then_inserts(self) -> Bool {
-  [@axis.plus, @axis.minus].is_prefix_of(@mold.pulls)
-    and (every turn in half_count..@mold.pulls.size { is_sideways(@mold.pulls[turn], @axis) })
+// Whether the halves come off right after the cores, with all that they can take but what a core
+// has, and every other piece slides sideways.
+spec fn Plan.is_cores_halves_inserts(self) -> Bool {
+  @core_count + half_count <= @mold.pulls.size
+    and @mold.pulls[@core_count] == @axis.plus
+    and @mold.pulls[@core_count + 1] == @axis.minus
+    and (every turn, side in @mold.pulls { @is_half(:piece(turn)) or is_sideways(side, @axis) })
     and every cube: Point {
-      (@mold.owners.bounds.has(cube) and @mold.owners.at(cube) is :piece(0) | :piece(1))
-        == (has_way_out(@mold.part, cube, @axis.plus) or has_way_out(@mold.part, cube, @axis.minus))
+      if @mold.owners.bounds.has(cube) and not @is_core(@mold.owners.at(cube)) {
+        @is_half(@mold.owners.at(cube))
+          == (has_way_out(@mold.part, cube, @axis.plus)
+            or has_way_out(@mold.part, cube, @axis.minus))
+      }
     }
+}
+
+spec fn Plan.is_core(self, owner: Owner) -> Bool { owner is :piece(turn) and turn < @core_count }
+
+spec fn Plan.is_half(self, owner: Owner) -> Bool {
+  owner is :piece(turn) and @core_count <= turn < @core_count + half_count
 }
 
 // Whether no straight pull could free any of the filling.
@@ -33,49 +46,62 @@ spec fn Plan.fills_only_hidden_cubes(self) -> Bool {
 
 pub type Axes = List<Axis> where it.size > 0
 
-pub data Survey { tried: List<Plan>, chosen_at: Int }
+pub data Survey { tried: List<Plan>, chosen_at: Int, max_cores: cores.Limit }
 
 pub fn Survey.chosen(self) -> read Plan { @tried[@chosen_at] }
 
-fn two_halves(part: Part, axis: Axis, division: Division) -> Mold {
-  proved require is_walled(part), division.is_of(part, axis)
-  claim result.part == part
+fn pull_halves(edit mold: Mold, axis: Axis, division: Division) {
+  claim mold.part == old mold.part
 
   // Both halves always slide off, and they leave just the trapped cubes behind.
-  claim result.pulls == [axis.plus, axis.minus]
+  claim mold.pulls == old mold.pulls + [axis.plus, axis.minus]
   claim every cube: Point {
-    result.is_unclaimed(cube) == (share_of(part, axis, cube) == :trapped)
+    mold.is_unclaimed(cube)
+      == ((old mold).is_unclaimed(cube) and share_of(mold.part, axis, cube) == :trapped)
   }
 
-  proof columns.each_half_is_one_solid(part, axis, division)
-  var mold = Mold.around(part)
   mold.pull(division.plus_half, axis.plus)
   mold.pull(division.minus_half, axis.minus)
-  mold
 }
 
-fn plan_along(part: Part, axis: Axis, max_inserts: Limit?) -> Plan {
+fn plan_along(part: Part, axis: Axis, max_inserts: Limit?, max_cores: cores.Limit = 0) -> Plan {
   proved require is_walled(part)
   claim result.axis == axis and result.mold.part == part
   claim if max_inserts is some(most) { result.insert_count() <= most }
   claim if max_inserts is none { result.fills_only_hidden_cubes() }
-  claim result.is_halves_then_inserts()
+  claim result.is_cores_halves_inserts()
 
-  division = columns.divide(part, axis)
-  var mold = two_halves(part, axis, division)
+  var division = columns.divide(part, axis), mold = Mold.around(part)
+  proof columns.each_half_is_one_solid(part, axis, division)
+  cores.add(edit mold, edit division, axis, max_cores)
+  core_count = mold.pulls.size
+  pull_halves(edit mold, axis, division)
   inserts.add(edit mold, axis, max_inserts)
-  Plan { axis, mold, gap_count: division.gap_count, trapped_cubes: division.trapped.size }
+  Plan {
+    axis,
+    mold,
+    core_count,
+    gap_count: division.gap_count,
+    trapped_cubes: division.trapped.size,
+  }
 }
 
 // Filling changes the part, so it counts first, however many inserts it takes to avoid.
-fn Plan.cost(self) -> (Int, Int, Int) { (@mold.filling(), @insert_count(), @trapped_cubes) }
+fn Plan.cost(self) -> (Int, Int, Int, Int) {
+  (@mold.filling(), @insert_count(), @core_count, @trapped_cubes)
+}
 
 // A tie goes to the axis that's listed first.
-pub fn survey(part: Part, axes: Axes, max_inserts: Limit? = none) -> Survey {
+pub fn survey(
+  part: Part,
+  axes: Axes,
+  max_inserts: Limit? = none,
+  max_cores: cores.Limit = 0,
+) -> Survey {
   proved require is_walled(part)
   claim result.tried.size == axes.size
   claim every at, plan in result.tried { plan.axis == axes[at] and plan.mold.part == part }
-  claim every plan in result.tried { plan.is_halves_then_inserts() }
+  claim every plan in result.tried { plan.is_cores_halves_inserts() }
 
   // A limit on inserts is kept, and without one no cube is filled needlessly.
   claim every plan in result.tried {
@@ -96,15 +122,17 @@ pub fn survey(part: Part, axes: Axes, max_inserts: Limit? = none) -> Survey {
     }
   }
 
-  // Of the plans that tie on both, it has the fewest trapped cubes, and is the first with so few.
+  // Of the plans that tie on both, it has the fewest cores, then the fewest trapped cubes, and is
+  // the first with so few.
   claim every at, plan in result.tried {
     if plan.mold.filling() == result.chosen().mold.filling()
         and plan.insert_count() == result.chosen().insert_count() {
-      (result.chosen().trapped_cubes, result.chosen_at) <= (plan.trapped_cubes, at)
+      (result.chosen().core_count, result.chosen().trapped_cubes, result.chosen_at)
+        <= (plan.core_count, plan.trapped_cubes, at)
     }
   }
 
-  tried = axes.map(axis => plan_along(part, axis, max_inserts))
+  tried = axes.map(axis => plan_along(part, axis, max_inserts, max_cores))
   chosen_at = tried.find_min_by(plan => plan.cost()) else panic("there's always an axis")
-  Survey { tried, chosen_at }
+  Survey { tried, chosen_at, max_cores }
 }

@@ -50,19 +50,30 @@ fn expect_true_counts(part: Part, plan: Plan) {
   expect plan.gap_count == trapped.count(cube => part.at(cube.moved(plan.axis.plus, 1)))
 }
 
+// One step takes some of the piece out of the box, and the rest only to where the piece just was.
+fn expect_it_leaves_the_closed_mold(mold: Mold, turn: Int) {
+  moved = cubes_of(mold, turn).map(cube => cube.moved(mold.pulls[turn], 1))
+  inside = moved.filter(cube => mold.owners.bounds.has(cube))
+  expect inside.size < moved.size and inside.all(cube => mold.owners.at(cube) == :piece(turn))
+}
+
 fn expect_a_sound_plan(part: Part, plan: Plan) {
-  Plan { axis, mold, .. } = plan
+  Plan { axis, mold, core_count, .. } = plan
   expect_it_comes_apart(part, mold)
   expect mold.filling() == part.bounds.cubes().filter(cube => mold.owners.at(cube) is :filling).size
-  expect mold.pulls[..2] == [axis.plus, axis.minus]
+  expect mold.pulls[core_count..core_count + 2] == [axis.plus, axis.minus]
   for turn, direction in mold.pulls {
     piece = cubes_of(mold, turn)
     expect is_one_solid(piece)
-    if turn < 2 { continue }
+    if core_count <= turn < core_count + 2 { continue }
     expect direction != axis.plus and direction != axis.minus
-    expect not piece.any(
-      cube => sees_out(part, cube, axis.plus) or sees_out(part, cube, axis.minus)
-    )
+    if turn < core_count {
+      expect_it_leaves_the_closed_mold(mold, turn)
+    } else {
+      expect not piece.any(
+        cube => sees_out(part, cube, axis.plus) or sees_out(part, cube, axis.minus)
+      )
+    }
   }
 }
 
@@ -214,10 +225,10 @@ fn could_slide(mold: Mold, piece: [Point], turn: Int, gone: [Int]) -> Bool {
 
 // Each insert of the limited mold has to be one of the unlimited mold's, and the largest of those
 // that can slide by then. Of two that are as large, it's the one that's earlier there.
-fn expect_the_largest_are_kept(unlimited: Mold, limited: Mold) {
+fn expect_the_largest_are_kept(unlimited: Mold, limited: Mold, core_count: Size = 0) {
   pieces = List.filled_by(unlimited.pulls.size, turn => cubes_of(unlimited, turn))
-  var gone: List<Int> = [0, 1]
-  for turn in 2..limited.pulls.size {
+  var gone: List<Int> = List.filled_by(core_count + 2, turn => turn)
+  for turn in core_count + 2..limited.pulls.size {
     piece = cubes_of(limited, turn)
     kept = pieces.find(piece) else panic("the unlimited mold has no such insert")
     expect limited.pulls[turn] == unlimited.pulls[kept]
@@ -239,17 +250,51 @@ test "a limit keeps the largest insert that can slide, and the earliest in a tie
   expect_the_largest_are_kept(unlimited.mold, plan_along(part, axis, unlimited.insert_count()).mold)
 }
 
-test "a larger part's plans are sound, with a limit and without" (carving: Carving, axis: Axis) {
-  set_time_limit(120s)
-  part = carving.part()
-  unlimited = plan_along(part, axis, none)
+fn expect_sound_plans(part: Part, axis: Axis, max_cores: cores.Limit) {
+  unlimited = plan_along(part, axis, none, max_cores)
+  expect unlimited.core_count <= max_cores
   expect_a_sound_plan(part, unlimited)
   expect_only_hidden_cubes_filled(part, unlimited.mold)
   expect_true_counts(part, unlimited)
   for limit in [unlimited.insert_count() / 2, unlimited.insert_count()] {
-    limited = plan_along(part, axis, limit)
-    expect limited.insert_count() == limit
+    limited = plan_along(part, axis, limit, max_cores)
+    expect limited.insert_count() == limit and limited.core_count == unlimited.core_count
     expect_a_sound_plan(part, limited)
-    expect_the_largest_are_kept(unlimited.mold, limited.mold)
+    expect_the_largest_are_kept(unlimited.mold, limited.mold, unlimited.core_count)
   }
+}
+
+test "a larger part's plans are sound, with a limit and without" (carving: Carving, axis: Axis) {
+  set_time_limit(120s)
+  expect_sound_plans(carving.part(), axis, max_cores: 0)
+}
+
+test "with the same filling and inserts, fewer cores win over fewer trapped cubes" {
+  found = survey(drawing.parse(samples.cross_drilled), [:z, :y, :x], max_cores: 4)
+  expect found.tried.map(plan => (plan.insert_count(), plan.core_count, plan.trapped_cubes))
+    == [(0, 2, 2), (0, 3, 6), (0, 1, 3)]
+  expect found.chosen().axis == :x
+}
+
+test "fewer inserts win over fewer cores" {
+  // A core for the two pits in this groove would cut a half, if the mold opened along the groove.
+  groove = "###\n##.\n###\n"
+  pit = "###\n#..\n###\n"
+  part = drawing.parse([groove, pit, groove, pit, groove].join("\n"))
+  found = survey(part, [:z, :y], max_cores: 4)
+  expect found.tried.map(plan => (plan.insert_count(), plan.core_count)) == [(2, 0), (0, 1)]
+  expect found.chosen().axis == :y
+}
+
+test "plans with cores are sound, with a limit on inserts and without" (
+  scatter: Scatter,
+  axis: Axis,
+  max_cores: cores.Limit,
+) {
+  expect_sound_plans(scatter.part(), axis, max_cores)
+}
+
+test "a larger part's plans with cores are sound" (carving: Carving, axis: Axis) {
+  set_time_limit(120s)
+  expect_sound_plans(carving.part(), axis, max_cores: 4)
 }

@@ -9,6 +9,10 @@ pub const cup = "###\n###\n###\n\n###\n#.#\n###\n"
 // A hollow cube.
 pub const sealed = "###\n###\n###\n\n###\n#.#\n###\n\n###\n###\n###\n"
 
+// A deep cup, with a hole through its left and right walls.
+pub const cross_drilled =
+  "###\n###\n###\n\n###\n#.#\n###\n\n###\n#.#\n###\n\n###\n...\n###\n\n###\n#.#\n###\n"
+
 pub type Width = Int where 1 <= it <= 7
 pub type Tenths = Int where 1 <= it <= 9
 
