@@ -1,4 +1,5 @@
-import ./samples { Carving, Scatter, sees_out }
+import ./model { Piece }
+import ./samples { Carving, Scatter, is_one_solid, sees_out }
 import ./space { Direction, Point }
 
 fn survey_of(text: Str) -> Survey { survey(drawing.parse(text), [:z, :y, :x]) }
@@ -22,21 +23,6 @@ fn expect_it_comes_apart(part: Part, mold: Mold) {
     expect part.at(cube) == (mold.owners.at(cube) is :part)
     expect present.has(cube) == (mold.owners.at(cube) is :part | :filling)
   }
-}
-
-// Grows a solid from one cube, and looks at whether it takes in the rest.
-fn is_one_solid(cubes: [Point]) -> Bool {
-  var joined: List<Point> = [cubes.first() else return false], rest = Set.of(cubes[1..])
-  while joined.pop() is some(cube) {
-    for neighbor in Direction.all.map(direction => cube.moved(direction, 1)) {
-      if rest.has(neighbor) {
-        _ = rest.swap_remove(neighbor)
-        joined.push(neighbor)
-      }
-    }
-  }
-
-  rest.is_empty()
 }
 
 // Counts the trapped cubes one by one, and each gap by the cube at its far end.
@@ -297,4 +283,23 @@ test "plans with cores are sound, with a limit on inserts and without" (
 test "a larger part's plans with cores are sound" (carving: Carving, axis: Axis) {
   set_time_limit(120s)
   expect_sound_plans(carving.part(), axis, max_cores: 4)
+}
+
+fn expect_the_model_agrees(part: Part, axis: Axis, max_cores: cores.Limit) {
+  mold = plan_along(part, axis, 0, max_cores).mold
+  pieces = List.filled_by(mold.pulls.size, turn => Piece {
+    side: mold.pulls[turn],
+    cubes: cubes_of(mold, turn),
+  })
+
+  expect pieces == model.cores_and_halves(part, axis, max_cores)
+}
+
+test "the cores and halves are the model's" (scatter: Scatter, axis: Axis) {
+  for max_cores in 0..=4 { expect_the_model_agrees(scatter.part(), axis, max_cores) }
+}
+
+test "a larger part's cores and halves are the model's" (carving: Carving, axis: Axis) {
+  set_time_limit(120s)
+  expect_the_model_agrees(carving.part(), axis, max_cores: 4)
 }

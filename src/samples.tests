@@ -59,3 +59,18 @@ pub fn sees_out(part: Part, cube: Point, direction: Direction) -> Bool {
   if not part.bounds.has(cube) { return true }
   not part.at(cube) and sees_out(part, cube.moved(direction, 1), direction)
 }
+
+// Grows a solid from one cube, and looks at whether it takes in the rest.
+pub fn is_one_solid(cubes: [Point]) -> Bool {
+  var joined: List<Point> = [cubes.first() else return false], rest = Set.of(cubes[1..])
+  while joined.pop() is some(cube) {
+    for neighbor in Direction.all.map(direction => cube.moved(direction, 1)) {
+      if rest.has(neighbor) {
+        _ = rest.swap_remove(neighbor)
+        joined.push(neighbor)
+      }
+    }
+  }
+
+  rest.is_empty()
+}
