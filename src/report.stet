@@ -11,31 +11,44 @@ pub fn write(survey: Survey) -> Text {
   chosen = survey.chosen()
   [
     "Best direction: {chosen.axis.name} ({verdict(chosen)})\n",
-    comparison(survey.tried),
-    removal_order(chosen.mold),
+    comparison(survey),
+    removal_order(chosen),
     filling(chosen.mold),
-    layers(chosen.mold),
+    layers(chosen),
   ].join("\n")
 }
 
 fn verdict(plan: Plan) -> Text {
   if plan.mold.filling() > 0 { return "needs filling" }
   if plan.insert_count() > 0 { return "releases with inserts" }
+  if plan.core_count > 0 { return "releases with cores" }
   "releases with two halves"
 }
 
-fn comparison(tried: [Plan]) -> Text {
+fn comparison(survey: Survey) -> Text {
   var rows: List<List<Text>> = [
-    ["Axis", "Trapped gaps", "Trapped cubes", "Inserts", "To fill", "Result"],
+    ["Axis", "Trapped gaps", "Trapped cubes", "Cores", "Inserts", "To fill", "Result"],
   ]
-  for plan in tried {
-    counts = [plan.gap_count, plan.trapped_cubes, plan.insert_count(), plan.mold.filling()]
+  for plan in survey.tried {
+    counts = [
+      plan.gap_count,
+      plan.trapped_cubes,
+      plan.core_count,
+      plan.insert_count(),
+      plan.mold.filling(),
+    ]
     var row: List<Text> = [plan.axis.name]
     for count in counts { row.push("{count}") }
     row.push(verdict(plan))
     rows.push(row)
   }
 
+  if survey.max_cores > 0 {
+    return unicode.format_table(rows, [:left, :right, :right, :right, :right, :right])
+  }
+
+  cores_column = 3
+  for edit row in rows { _ = row.remove(cores_column) }
   unicode.format_table(rows, [:left, :right, :right, :right, :right])
 }
 
@@ -46,17 +59,25 @@ fn letters(index: Int) -> Text {
   name
 }
 
-fn mark(owner: Owner) -> Text {
+fn mark(plan: Plan, owner: Owner) -> Text {
   match owner {
     :part => "#"
     :filling => "*"
-    :piece(0) => "+"
-    :piece(1) => "-"
-    :piece(turn) => letters(turn - half_count)
+    :piece(turn) if turn < plan.core_count => "{turn + 1}"
+    :piece(turn) if turn == plan.core_count => "+"
+    :piece(turn) if turn == plan.core_count + 1 => "-"
+    :piece(turn) => letters(turn - plan.core_count - half_count)
   }
 }
 
-fn removal_order(mold: Mold) -> Text {
+fn kind(plan: Plan, turn: Int) -> Text {
+  if turn < plan.core_count { return "core" }
+  if turn < plan.core_count + half_count { return "half" }
+  "insert"
+}
+
+fn removal_order(plan: Plan) -> Text {
+  mold = plan.mold
   var sizes = List.filled(mold.pulls.size, 0)
   for cube in mold.owners.bounds.cubes() {
     if mold.owners.at(cube) is :piece(turn) { sizes[turn] += 1 }
@@ -64,10 +85,9 @@ fn removal_order(mold: Mold) -> Text {
 
   var rows: List<List<Text>> = [["Order", "Piece", "Slides", "Cubes"]]
   for turn, direction in mold.pulls {
-    kind = if turn < half_count { "half" } else { "insert" }
     rows.push([
       "{turn + 1}",
-      "{kind} {mark(:piece(turn))}",
+      "{kind(plan, turn)} {mark(plan, :piece(turn))}",
       "{direction.label} ({direction.name})",
       "{sizes[turn]}",
     ])
@@ -117,19 +137,21 @@ fn add_lump(edit text: Text, take lump: Lump) {
   }
 }
 
-fn layers(mold: Mold) -> Text {
+fn layers(plan: Plan) -> Text {
+  mold = plan.mold
   bounds = mold.owners.bounds
-  width = mark(:piece(mold.pulls.size - 1)).size
+  width = mark(plan, :piece(mold.pulls.size - 1)).size
   var text = """
     Mold box, {bounds.x} x {bounds.y} x {bounds.z}, seen from above with x=0 y=0 at the top left.
     # is the part, and + and - are the halves. Trapped cubes are letters (inserts) or * (filling).
 
     """
+  if plan.core_count > 0 { text.add("Digits are side cores, which come out first.\n") }
   for z in 0..bounds.z {
     text.add("\nz={z}\n")
     for y in 0..bounds.y {
       for x in 0..bounds.x {
-        text.add(mark(mold.owners.at(Point { x, y, z })).pad_start(width + 1))
+        text.add(mark(plan, mold.owners.at(Point { x, y, z })).pad_start(width + 1))
       }
 
       text.push('\n')

@@ -1,7 +1,8 @@
+import ./cores
 import ./drawing
 import ./grid { Grid }
 import ./samples { Scatter }
-import ./space { Bounds }
+import ./space { Axis, Bounds }
 
 fn report_of(text: Str) -> Text { write(plans.survey(drawing.parse(text), [:z, :y, :x])) }
 
@@ -67,9 +68,10 @@ fn paragraph(text: Str, start: Str) -> List<List<Text>> {
   found.lines()[1..].map(line => line.words().map(word => "{word}"))
 }
 
-fn counts_of(plan: Plan) -> Text {
+fn counts_of(plan: Plan, shows_cores: Bool) -> Text {
   to_fill = plan.mold.cubes_to_fill().size
-  "{plan.axis.name} {plan.gap_count} {plan.trapped_cubes} {plan.insert_count()} {to_fill}"
+  core_count = if shows_cores { " {plan.core_count}" } else { "" }
+  "{plan.axis.name} {plan.gap_count} {plan.trapped_cubes}{core_count} {plan.insert_count()} {to_fill}"
 }
 
 // Names a direction by what a step does to a cube's place.
@@ -84,8 +86,11 @@ fn expect_it_reads_back(survey: Survey) {
   mold = survey.chosen().mold
   printed = write(survey)
   expect printed.starts_with("Best direction: {survey.chosen().axis.name} (")
-  expect paragraph(printed, "Axis").map(words => words[..5].join(" "))
-    == survey.tried.map(counts_of)
+  shows_cores = survey.max_cores > 0
+  expect paragraph(printed, "Axis").map(words => words[..5 + Int(shows_cores)].join(" "))
+    == survey.tried.map(plan => counts_of(plan, shows_cores))
+  expect printed.contains("Cores") == shows_cores
+  expect printed.contains("Digits are side cores") == (survey.chosen().core_count > 0)
 
   steps = paragraph(printed, "Order")
   expect steps.map(step => step[3]) == mold.pulls.map(sign_and_axis)
@@ -120,4 +125,23 @@ test "the map stays in columns when the letters run out" {
   shelves = plans.survey(drawing.parse("#\n\n.\n\n".repeat(27) + "#"), [:z])
   expect_it_reads_back(shelves)
   expect write(shelves).contains("z=54\n  +  +  +\n  + AA  +\n  +  +  +\n")
+}
+
+test "what's printed reads back with cores too" (
+  scatter: Scatter,
+  axis: Axis,
+  max_cores: cores.Limit,
+) {
+  expect_it_reads_back(plans.survey(scatter.part(), [axis], none, max_cores))
+  expect_it_reads_back(plans.survey(scatter.part(), [:z, :y, :x], 0, max_cores))
+}
+
+test "cores use up no letters" {
+  // One core takes the notches on the right, and each on the left needs an insert.
+  (count, last_notches) = each((26, "\n + Z # 1 1\n"), (27, "\n  + AA  #  1  1\n"))
+  slab = "###\n###\n###\n\n"
+  notches = "###\n.#.\n###\n\n"
+  notched = plans.survey(drawing.parse((slab + notches).repeat(count) + slab), [:z], max_cores: 1)
+  expect_it_reads_back(notched)
+  expect write(notched).contains(last_notches)
 }
