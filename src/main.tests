@@ -3,6 +3,9 @@ import server/scenarios { CommandResult, run_command, start_command }
 
 const die: Str = embed "../examples/die.txt"
 const die_report: Str = embed "../test/die.out"
+const pitted_die: Str = embed "../examples/pitted-die.txt"
+const four_cores_report: Str = embed "../test/cores/four.out"
+const two_cores_report: Str = embed "../test/cores/two.out"
 
 fn with_tool(scene: fn()) {
   scenarios.run(main, autostart: false, files: [("die", die)], scene)
@@ -55,6 +58,34 @@ test "the options narrow the plans that are tried" with scenarios {
     for wrong in ["--axis w", "--max-inserts -1", "--max-inserts 99999999999999999999"] {
       refused = run_command("die {wrong}")
       expect refused.exit_code == 2 and refused.stdout == ""
+    }
+  })
+}
+
+fn expect_report(options: Str, input: Str, stdout: Str) {
+  with_tool(() => {
+    expect run_command(options, input: input) == CommandResult { stdout }
+  })
+}
+
+test "four cores free the pits in a die's sides" with scenarios {
+  expect_report("--cores 4", pitted_die, four_cores_report)
+}
+
+test "a limit on inserts doesn't count cores" with scenarios {
+  expect_report("--cores 2 --max-inserts 0", pitted_die, two_cores_report)
+}
+
+test "allowing no cores is the same as not asking for any" with scenarios {
+  expect_report("--cores 0", die, die_report)
+}
+
+test "a count of cores that isn't from 0 to 4 is refused by name" with scenarios {
+  with_tool(() => {
+    for wrong in ["5", "-1", "two", "1.5", "99999999999999999999", ""] {
+      refused = run_command("--cores {wrong}", input: "#\n")
+      expect refused.exit_code == 2 and refused.stdout == ""
+      expect refused.stderr.lines()[0].contains("--cores")
     }
   })
 }

@@ -27,6 +27,8 @@ expect_text err 'no such file or folder'
 
 expect_exit 0 "$PROGRAM" --help
 expect_text out usage
+expect_text out '--cores N'
+expect_text out 'plate with pins'
 
 if [ -w /dev/full ]; then
   expect_exit 3 sh -c '"$PROGRAM" part > /dev/full'

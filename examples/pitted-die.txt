@@ -1,0 +1,55 @@
+#######
+#.###.#
+#######
+#.###.#
+#######
+#.###.#
+#######
+
+#.#####
+.#####.
+#######
+#######
+#######
+######.
+#.###.#
+
+#######
+#######
+#######
+#######
+#######
+#######
+#######
+
+###.###
+#######
+#######
+######.
+#######
+#######
+#######
+
+#######
+#######
+#######
+#######
+#######
+#######
+#######
+
+#####.#
+######.
+#######
+#######
+#######
+.#####.
+#.###.#
+
+#######
+#######
+#######
+###.###
+#######
+#######
+#######
