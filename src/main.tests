@@ -1,11 +1,17 @@
 // These tests run the real main on a simulated machine.
 import server/scenarios { CommandResult, run_command, start_command }
+import ./samples
 
 const die: Str = embed "../examples/die.txt"
 const die_report: Str = embed "../test/die.out"
 const pitted_die: Str = embed "../examples/pitted-die.txt"
 const four_cores_report: Str = embed "../test/cores/four.out"
 const two_cores_report: Str = embed "../test/cores/two.out"
+const crossing_cores_report: Str = embed "../test/cores/crossing.out"
+const short_cores_report: Str = embed "../test/cores/short.out"
+const fewest_cores_report: Str = embed "../test/cores/fewest.out"
+const refused_cores_report: Str = embed "../test/cores/refused.out"
+const mixed_cores_report: Str = embed "../test/cores/mixed.out"
 
 fn with_tool(scene: fn()) {
   scenarios.run(main, autostart: false, files: [("die", die)], scene)
@@ -88,4 +94,27 @@ test "a count of cores that isn't from 0 to 4 is refused by name" with scenarios
       expect refused.stderr.lines()[0].contains("--cores")
     }
   })
+}
+
+test "a pin stops at an earlier core" with scenarios {
+  input = "###\n#.#\n###\n\n#.#\n...\n#.#\n\n###\n#.#\n###\n"
+  expect_report("--cores 4", input, crossing_cores_report)
+}
+
+test "pins that would cut a half stop short" with scenarios {
+  expect_report("--cores 4 --axis z", samples.cross_drilled, short_cores_report)
+}
+
+test "the direction with fewer cores is the best" with scenarios {
+  expect_report("--cores 4", samples.cross_drilled, fewest_cores_report)
+}
+
+test "a side gets no core if short pins would cut a half too" with scenarios {
+  input = "###\n##.\n###\n\n###\n#..\n###\n\n###\n##.\n###\n\n###\n#..\n###\n\n###\n##.\n###\n"
+  expect_report("--cores 4 --axis z", input, refused_cores_report)
+}
+
+test "what the cores leave gets inserts and filling" with scenarios {
+  input = "#####\n#####\n#####\n\n#####\n#.##.\n##.##\n\n#####\n###.#\n#####\n"
+  expect_report("--cores 1", input, mixed_cores_report)
 }
