@@ -141,7 +141,7 @@ spec fn have_slid_out(owners: Grid<Owner>, pulls: [Direction]) -> Bool {
   }
 }
 
-// A cube that's right behind another of its piece follows that one out, so it isn't walked.
+// A cube that reaches another of its piece follows that one out, so no stretch is walked twice.
 fn can_slide(
   owners: Grid<Owner>,
   pulls: [Direction],
@@ -158,10 +158,7 @@ fn can_slide(
 
   turn = pulls.size
   for cube in cubes {
-    if not is_follower(owners, cube, turn, direction)
-        and not has_only_pieces_ahead(owners, pulls, cube, direction) {
-      return false
-    }
+    if is_blocked(owners, pulls, cube, direction) { return false }
   }
 
   prove every cube in cubes { only_pieces_ahead(owners, cube, direction) } by {
@@ -171,37 +168,27 @@ fn can_slide(
   true
 }
 
-fn is_follower(owners: Grid<Owner>, cube: Point, turn: Int, direction: Direction) -> Bool {
-  next = cube.moved(direction, 1)
-  owners.bounds.has(next) and owners.at(next) == :piece(turn)
-}
-
-fn has_only_pieces_ahead(
-  owners: Grid<Owner>,
-  pulls: [Direction],
-  cube: Point,
-  direction: Direction,
-) -> Bool {
+// Whether a cube hits anything before it leaves the box or reaches another cube of the new piece.
+fn is_blocked(owners: Grid<Owner>, pulls: [Direction], cube: Point, direction: Direction) -> Bool {
   proved require owners.bounds.has(cube), have_slid_out(owners, pulls)
-  claim result == only_pieces_ahead(owners, cube, direction)
+  claim if result {
+    not only_pieces_ahead(owners, cube, direction)
+  } else {
+    leaves_or_follows(owners, cube, pulls.size, direction)
+  }
 
   var ahead = cube.moved(direction, 1)
   while owners.bounds.has(ahead) {
     invariant is_ahead(cube, ahead, direction)
-    invariant every other: Point {
-      if owners.bounds.has(other)
-          and is_ahead(cube, other, direction)
-          and is_ahead(other, ahead, direction) {
-        owners.at(other) is :piece(_)
-      }
-    }
+    invariant only_pieces_between(owners, cube, ahead, direction)
 
-    :piece(turn) = owners.at(ahead) else return false
+    :piece(turn) = owners.at(ahead) else return true
+    if turn == pulls.size { return false }
 
     // An earlier piece that slid this way has shown that the rest of the path is clear.
-    if pulls.get(turn) == direction { return true }
+    if pulls.get(turn) == direction { return false }
     ahead = ahead.moved(direction, 1)
   }
 
-  true
+  false
 }

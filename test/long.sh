@@ -13,14 +13,19 @@ pipe='u == 0 || v != 1 || w == 0 || (w == 2 && u % 9 != 1 && u % 9 != 3 && u % 9
 # A channel that's open to one side. One long insert waits for a small one under each tab.
 channel='u == 0 || u == n - 1 || v == 0 || w == 0 || (w == 2 && (v == 1 || (v == 3 && u % 2 == 0)))'
 
-# Takes a shape, its width, its count of inserts, the axes of u, v and w, and 1 to turn it around.
-expect_quick() {
-  awk -v n="$length" -v width="$2" -v is_turned="$7" "BEGIN {
-    $4_size = n; $5_size = width; $6_size = 3
+# A pipe whose bore is two wide, with holes in its top, and a trough beside it so that the top gets
+# the core. The pins go down through one half of the bore, and leave an insert like a comb.
+comb='u == 0 || w == 0 || v == 0 || v == 3 || v == 5 || (v == 4 && u == n - 1) ||
+  (w == 2 && (v == 2 || (v == 1 && u % 2 == 0)))'
+
+# Takes a shape, its width, the axes of u, v and w, and 1 to turn it around.
+draw() {
+  awk -v n="$length" -v width="$2" -v is_turned="$6" "BEGIN {
+    $3_size = n; $4_size = width; $5_size = 3
     for (z = 0; z < z_size; z++) {
       for (y = 0; y < y_size; y++) {
         for (x = 0; x < x_size; x++) {
-          u = is_turned ? n - 1 - $4 : $4; v = is_turned ? width - 1 - $5 : $5; w = $6
+          u = is_turned ? n - 1 - $3 : $3; v = is_turned ? width - 1 - $4 : $4; w = $5
           printf \"%s\", ($1) ? \"#\" : \".\"
         }
         print \"\"
@@ -28,6 +33,11 @@ expect_quick() {
       print \"\"
     }
   }" > part
+}
+
+# Takes a shape, its width, its count of inserts, the axes of u, v and w, and 1 to turn it around.
+expect_quick() {
+  draw "$1" "$2" "$4" "$5" "$6" "$7"
 
   # A run with a limit does the unlimited search first, so this times both.
   timeout 20 "$PROGRAM" part --axis "$6" --max-inserts "$3" > out ||
@@ -42,3 +52,9 @@ for axes in 'x y z' 'y z x' 'z x y'; do
     expect_quick "$channel" 4 $((length / 2)) $axes $is_turned
   done
 done
+
+draw "$comb" 6 x y z 0
+timeout 20 "$PROGRAM" part --axis y --cores 1 --max-inserts 1 > out ||
+  { echo "exit code $? for the comb"; exit 1; }
+grep -qE '^y .* 1 +1 +0  releases with inserts$' out ||
+  { echo "wrong plan for the comb"; head -n 4 out; exit 1; }
