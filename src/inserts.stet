@@ -31,16 +31,8 @@ pub spec fn is_sideways(side: Direction, axis: Axis) -> Bool {
 
 // Whether the earlier pieces are as they were, and any new ones slide sideways.
 spec fn only_adds_inserts(before: Mold, after: Mold, axis: Axis) -> Bool {
-  after.part == before.part
-    and before.pulls.is_prefix_of(after.pulls)
-    and (every turn in before.pulls.size..after.pulls.size { is_sideways(after.pulls[turn], axis) })
-    and every cube: Point {
-      if before.owners.bounds.has(cube) and after.owners.at(cube) != before.owners.at(cube) {
-        before.is_unclaimed(cube)
-          and after.owners.at(cube) is :piece(turn)
-          and turn >= before.pulls.size
-      }
-    }
+  after.only_adds_to(before)
+    and every turn in before.pulls.size..after.pulls.size { is_sideways(after.pulls[turn], axis) }
 }
 
 // Whether the part hides every unclaimed cube from this side.

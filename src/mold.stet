@@ -69,6 +69,19 @@ pub spec fn Mold.is_unclaimed(self, cube: Point) -> Bool {
   @owners.bounds.has(cube) and @owners.at(cube) is :filling
 }
 
+pub spec fn Mold.is_in(self, cube: Point, turn: Int) -> Bool {
+  @owners.bounds.has(cube) and @owners.at(cube) is :piece(owner) and owner == turn
+}
+
+// Whether an earlier mold's pieces are as they were, and any new ones came out of its filling.
+pub spec fn Mold.only_adds_to(self, before: Mold) -> Bool {
+  @part == before.part and before.pulls.is_prefix_of(@pulls) and every cube: Point {
+    if before.owners.bounds.has(cube) and @owners.at(cube) != before.owners.at(cube) {
+      before.is_unclaimed(cube) and @owners.at(cube) is :piece(turn) and turn >= before.pulls.size
+    }
+  }
+}
+
 // Whether a cube has only these cubes and earlier pieces ahead of it.
 pub spec fn Mold.lets_out(self, cubes: [Point], cube: Point, direction: Direction) -> Bool {
   every other: Point {

@@ -3,7 +3,7 @@ import ./columns { Division, share_of }
 import ./cores
 import ./drawing { Part, has_way_out, is_walled }
 import ./inserts { Limit, is_sideways }
-import ./mold { Mold, Owner }
+import ./mold { Mold, Owner, pieces_have_a_way_out }
 import ./space { Axis, Direction, Point }
 
 // A plan's mold has its cores first, then its halves, plus and then minus, and then its inserts.
@@ -44,6 +44,23 @@ spec fn Plan.fills_only_hidden_cubes(self) -> Bool {
   }
 }
 
+// Whether every empty cube that no straight pull could free is filled.
+spec fn Plan.fills_all_hidden_cubes(self) -> Bool {
+  every cube: Point {
+    if @mold.part.bounds.has(cube) and not @mold.part.at(cube) {
+      @mold.is_unclaimed(cube) or any way: Direction { has_way_out(@mold.part, cube, way) }
+    }
+  }
+}
+
+// Whether there are no more cores than this, each of which has a side to itself and can be pulled
+// while every other piece is in place.
+spec fn Plan.has_sound_cores(self, most: Int) -> Bool {
+  @core_count <= most
+    and cores.leave_the_closed_mold(@mold, @core_count)
+    and cores.are_different_sides(@mold.pulls[..@core_count], @axis)
+}
+
 pub type Axes = List<Axis> where it.size > 0
 
 pub data Survey { tried: List<Plan>, chosen_at: Int, max_cores: cores.Limit }
@@ -51,7 +68,8 @@ pub data Survey { tried: List<Plan>, chosen_at: Int, max_cores: cores.Limit }
 pub fn Survey.chosen(self) -> read Plan { @tried[@chosen_at] }
 
 fn pull_halves(edit mold: Mold, axis: Axis, division: Division) {
-  claim mold.part == old mold.part
+  proved require cores.has_the_rest(division, mold, axis)
+  claim mold.only_adds_to(old mold)
 
   // Both halves always slide off, and they leave just the trapped cubes behind.
   claim mold.pulls == old mold.pulls + [axis.plus, axis.minus]
@@ -69,14 +87,18 @@ fn plan_along(part: Part, axis: Axis, max_inserts: Limit?, max_cores: cores.Limi
   claim result.axis == axis and result.mold.part == part
   claim if max_inserts is some(most) { result.insert_count() <= most }
   claim if max_inserts is none { result.fills_only_hidden_cubes() }
+  claim result.fills_all_hidden_cubes()
   claim result.is_cores_halves_inserts()
+  claim result.has_sound_cores(max_cores)
 
   var division = columns.divide(part, axis), mold = Mold.around(part)
-  proof columns.each_half_is_one_solid(part, axis, division)
   cores.add(edit mold, edit division, axis, max_cores)
   core_count = mold.pulls.size
+  spec with_cores = mold
   pull_halves(edit mold, axis, division)
   inserts.add(edit mold, axis, max_inserts)
+  proof cores.cores_stay_free(with_cores, mold, core_count)
+  proof pieces_have_a_way_out(mold)
   Plan {
     axis,
     mold,
@@ -102,6 +124,8 @@ pub fn survey(
   claim result.tried.size == axes.size
   claim every at, plan in result.tried { plan.axis == axes[at] and plan.mold.part == part }
   claim every plan in result.tried { plan.is_cores_halves_inserts() }
+  claim every plan in result.tried { plan.has_sound_cores(max_cores) }
+  claim every plan in result.tried { plan.fills_all_hidden_cubes() }
 
   // A limit on inserts is kept, and without one no cube is filled needlessly.
   claim every plan in result.tried {
@@ -135,4 +159,13 @@ pub fn survey(
   tried = axes.map(axis => plan_along(part, axis, max_inserts, max_cores))
   chosen_at = tried.find_min_by(plan => plan.cost()) else panic("there's always an axis")
   Survey { tried, chosen_at, max_cores }
+}
+
+// Unless the inserts are limited, cores never change which cubes the chosen plan fills.
+pub proof fn cores_keep_the_filling(part: Part, axes: Axes, max_cores: cores.Limit, cube: Point) {
+  require is_walled(part)
+  claim if survey(part, axes, none, max_cores) returns cored
+      and survey(part, axes, none, 0) returns plain {
+    cored.chosen().mold.is_unclaimed(cube) == plain.chosen().mold.is_unclaimed(cube)
+  }
 }

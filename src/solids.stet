@@ -1,7 +1,7 @@
 part proofs/solids
 
 import ./grid { Grid }
-import ./space { Bounds, Direction, Point, is_ahead, share_a_face }
+import ./space { Bounds, Direction, Point, is_ahead, is_between, share_a_face }
 
 // Whether none of the cubes that are outside this group is joined to it.
 pub spec fn is_cut_off(group: [Point], cubes: [Point]) -> Bool {
@@ -68,7 +68,12 @@ pub fn hold_together(bounds: Bounds, cubes: [Point]) -> Bool {
   seed = cubes.first() else return false
   var is_waiting = Grid.filled(bounds, false)
   is_waiting.set_all(cubes, true)
-  _ = take_solid(edit is_waiting, seed)
+  solid = take_solid(edit is_waiting, seed)
+  prove solid.has(cubes[0]) and is_cut_off(solid, cubes)
+  prove if every cube in cubes { solid.has(cube) } { is_one_solid(cubes) } by {
+    order_is_ignored(solid, cubes)
+  }
+
   not cubes.any(cube => is_waiting.at(cube))
 }
 
@@ -77,7 +82,7 @@ spec fn is_marked(grid: Grid<Bool>, cube: Point) -> Bool { grid.bounds.has(cube)
 fn take_solid(edit is_waiting: Grid<Bool>, seed: Point) -> List<Point> {
   proved require is_marked(is_waiting, seed)
   claim is_waiting.bounds == old is_waiting.bounds
-  claim is_one_solid(result) and result.has(seed)
+  claim is_one_solid(result) and result.first() == seed
   claim every cube: Point {
     result.count_of(cube) + Int(is_marked(is_waiting, cube)) == Int(is_marked(old is_waiting, cube))
   }
@@ -92,7 +97,7 @@ fn take_solid(edit is_waiting: Grid<Bool>, seed: Point) -> List<Point> {
   is_waiting.set(seed, false)
   while visited < solid.size {
     // It only grows by a neighbor of one of its cubes, so it's one solid throughout.
-    invariant is_one_solid(solid) and solid.has(seed)
+    invariant is_one_solid(solid) and solid.first() == seed
 
     for tried, direction in Direction.all {
       // Each cube that was waiting is still waiting, or else is in the solid once.

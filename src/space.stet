@@ -117,12 +117,34 @@ fn Block.between(low: Point, high: Point) -> Block {
   Block { low, high, upcoming: low }
 }
 
+pub spec fn is_between(low: Point, cube: Point, high: Point) -> Bool {
+  low.x <= cube.x <= high.x and low.y <= cube.y <= high.y and low.z <= cube.z <= high.z
+}
+
+// Whether these cubes are all between two corners, and touch all six sides of that block.
+pub spec fn fits_tightly(cubes: [Point], low: Point, high: Point) -> Bool {
+  (every cube in cubes { is_between(low, cube, high) })
+    and (any cube in cubes { cube.x == low.x })
+    and (any cube in cubes { cube.x == high.x })
+    and (any cube in cubes { cube.y == low.y })
+    and (any cube in cubes { cube.y == high.y })
+    and (any cube in cubes { cube.z == low.z })
+    and (any cube in cubes { cube.z == high.z })
+}
+
 // The smallest block that holds all these cubes.
 pub fn Block.around(cubes: [Point]) -> Block {
   require cubes.size > 0
+  claim every cube: Point {
+    result.will_visit(cube) == is_between(result.low, cube, result.high)
+  }
+
+  claim fits_tightly(cubes, result.low, result.high)
 
   var low = cubes[0], high = cubes[0]
-  for cube in cubes {
+  for at, cube in cubes {
+    invariant fits_tightly(cubes[..max(at, 1)], low, high)
+
     low = Point { x: min(low.x, cube.x), y: min(low.y, cube.y), z: min(low.z, cube.z) }
     high = Point { x: max(high.x, cube.x), y: max(high.y, cube.y), z: max(high.z, cube.z) }
   }

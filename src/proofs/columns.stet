@@ -26,6 +26,7 @@ pub proof fn each_half_is_one_solid(part: Part, axis: Axis, division: Division) 
   require is_walled(part), division.is_of(part, axis)
   claim is_one_solid(division.plus_half) and is_one_solid(division.minus_half)
 
-  solids.a_comb_is_one_solid(part.bounds, division.plus_half, axis.plus)
-  solids.a_comb_is_one_solid(part.bounds, division.minus_half, axis.minus)
+  (plus, minus) = (part.bounds.face(axis.plus), part.bounds.face(axis.minus))
+  solids.a_comb_is_one_solid(part.bounds, division.plus_half, axis.plus, plus.low, plus.high)
+  solids.a_comb_is_one_solid(part.bounds, division.minus_half, axis.minus, minus.low, minus.high)
 }

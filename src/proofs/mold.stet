@@ -58,3 +58,11 @@ proof fn followers_get_out(
     followers_get_out(owners, cubes, turn, direction, leader)
   }
 }
+
+pub proof fn pieces_have_a_way_out(mold: Mold) {
+  claim every cube: Point {
+    if mold.owners.bounds.has(cube) and mold.owners.at(cube) is :piece(turn) {
+      drawing.has_way_out(mold.part, cube, mold.pulls[turn])
+    }
+  }
+}
