@@ -75,17 +75,11 @@ fn pin_tip(
 
   var cube = start, tip: Point? = none
   while mold.owners.bounds.has(cube) and mold.owners.at(cube) is :filling {
-    invariant cube == start or is_ahead(cube, start, side)
     invariant every other: Point {
       if mold.owners.bounds.has(other) and is_ahead(cube, other, side) { mold.is_unclaimed(other) }
     }
 
-    invariant if tip is some(found) {
-      is_trapped.bounds.has(found) and is_trapped.at(found) and is_open(mold, found, side)
-    }
-
     if is_trapped.at(cube) { tip = cube } else if reach is :first_run and tip is not none { break }
-
     cube = cube.moved(side, -1)
   }
 
@@ -122,13 +116,7 @@ fn plate_and_pins(bounds: Bounds, tips: [Point], side: Direction) -> List<Point>
 
   plate = Block.around(tips.map(tip => bounds.exit(tip, side)))
   var cubes = List<Point>()
-  prove every tip in tips { is_between(plate.low, bounds.exit(tip, side), plate.high) }
-  prove is_plate(bounds, plate.low, plate.high, side) by { cases side }
   for cube in plate {
-    invariant every each: Point {
-      if _rest.will_visit(each) { is_between(plate.low, each, plate.high) }
-    }
-
     invariant every each: Point {
       cubes.has(each) == (is_between(plate.low, each, plate.high) and not _rest.will_visit(each))
     }
@@ -136,11 +124,7 @@ fn plate_and_pins(bounds: Bounds, tips: [Point], side: Direction) -> List<Point>
     cubes.push(cube)
   }
 
-  for at, tip in tips {
-    invariant has_plate_and_pins(bounds, cubes, plate.low, plate.high, tips[..at], side)
-
-    add_pin(edit cubes, bounds, tip, side)
-  }
+  for tip in tips { add_pin(edit cubes, bounds, tip, side) }
 
   proof pins_on_a_plate_make_a_core(bounds, cubes, plate.low, plate.high, tips, side)
   cubes
@@ -201,10 +185,6 @@ fn best_offer(mold: Mold, division: Division, axis: Axis) -> Offer? {
   var is_trapped = Grid.filled(mold.owners.bounds, false), best: Offer? = none
   is_trapped.set_all(division.trapped, true)
   for side in Direction.all {
-    invariant if best is some(chosen) {
-      is_spare(chosen.core.side, mold, axis) and chosen.is_sound(mold, division)
-    }
-
     if side == axis.plus or side == axis.minus or mold.pulls.has(side) { continue }
     offer = offer_from(mold, division, is_trapped, side) else continue
     if offer.core.trapped_cubes > (best?.core.trapped_cubes else 0) { best = offer }
@@ -239,12 +219,8 @@ pub fn add(edit mold: Mold, edit division: Division, axis: Axis, limit: Limit) {
   proof columns.each_half_is_one_solid(mold.part, axis, division)
   proof nothing_in_a_wall_is_trapped(mold.part, axis, division)
   while mold.pulls.size < limit {
-    invariant mold.part == old mold.part and mold.pulls.size <= limit
-    invariant are_different_sides(mold.pulls, axis)
-    invariant leave_the_closed_mold(mold, mold.pulls.size)
-    invariant has_the_rest(division, mold, axis)
+    // This is why a plate needs no test for an earlier core in its way.
     invariant other_walls_are_whole(mold)
-    invariant is_clear_of_walls(mold.owners.bounds, division.trapped)
 
     offer = best_offer(mold, division, axis) else return
     pull(edit mold, offer.core)

@@ -142,9 +142,7 @@ pub fn Block.around(cubes: [Point]) -> Block {
   claim fits_tightly(cubes, result.low, result.high)
 
   var low = cubes[0], high = cubes[0]
-  for at, cube in cubes {
-    invariant fits_tightly(cubes[..max(at, 1)], low, high)
-
+  for cube in cubes {
     low = Point { x: min(low.x, cube.x), y: min(low.y, cube.y), z: min(low.z, cube.z) }
     high = Point { x: max(high.x, cube.x), y: max(high.y, cube.y), z: max(high.z, cube.z) }
   }

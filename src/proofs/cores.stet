@@ -120,34 +120,16 @@ proof fn pins_on_a_plate_make_a_core(
 
   claim is_core_shaped(bounds, cubes, side)
 
-  prove cubes.has(low)
-  prove is_comb(bounds, cubes, side, low, high) by { cases side }
-
   solids.a_comb_is_one_solid(bounds, cubes, side, low, high)
 }
 
 proof fn nothing_in_a_wall_is_trapped(part: drawing.Part, axis: Axis, division: Division) {
   require is_walled(part), division.is_of(part, axis)
   claim is_clear_of_walls(part.bounds, division.trapped)
-
-  prove every cube: Point {
-    if part.bounds.has(cube) and part.at(cube) {
-      not (part.bounds.is_on_face(cube, :left)
-        or part.bounds.is_on_face(cube, :right)
-        or part.bounds.is_on_face(cube, :back)
-        or part.bounds.is_on_face(cube, :front)
-        or part.bounds.is_on_face(cube, :down)
-        or part.bounds.is_on_face(cube, :up))
-    }
-  }
 }
 
 // Later pieces can't get in a core's way, since they take none of its cubes.
 pub proof fn cores_stay_free(before: Mold, after: Mold, count: Int) {
   require leave_the_closed_mold(before, count), after.only_adds_to(before)
   claim leave_the_closed_mold(after, count)
-
-  prove every cube: Point {
-    every turn in 0..count { after.is_in(cube, turn) == before.is_in(cube, turn) }
-  }
 }

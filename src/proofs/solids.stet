@@ -17,10 +17,6 @@ proof fn order_is_ignored(solid: [Point], cubes: [Point]) {
   require is_one_solid(solid), solid.first() == cubes.first()
   require every cube: Point { solid.has(cube) == cubes.has(cube) }
   claim is_one_solid(cubes)
-
-  prove every group: List<Point> {
-    if is_cut_off(group, cubes) { is_cut_off(group, solid) }
-  }
 }
 
 // Whether these cubes are a rectangle in one face of the box, and unbroken columns that stand on
@@ -53,7 +49,6 @@ pub proof fn a_comb_is_one_solid(
   require is_comb(bounds, cubes, side, low, high)
   claim is_one_solid(cubes)
 
-  prove bounds.is_on_face(low, side)
   prove every group: List<Point> {
     if is_cut_off(group, cubes) {
       every cube in cubes { group.has(cube) == group.has(low) }
