@@ -1,12 +1,16 @@
 import ./drawing
 import ./samples
 
+fn trapped_in(part: drawing.Part) -> Grid<Bool> {
+  var is_trapped = Grid.filled(part.bounds, false)
+  is_trapped.set_all(columns.divide(part, :z).trapped, true)
+  is_trapped
+}
+
 // The size of a side's first core and its count of trapped cubes, when the mold opens upward.
 fn measure(text: Str, side: Direction, reach: Reach) -> (Int, Int)? {
   part = drawing.parse(text)
-  var is_trapped = Grid.filled(part.bounds, false)
-  is_trapped.set_all(columns.divide(part, :z).trapped, true)
-  core = try core_from(Mold.around(part), is_trapped, side, reach)
+  core = try core_from(Mold.around(part), trapped_in(part), side, reach)
   (core.cubes.size, core.trapped_cubes)
 }
 
@@ -28,4 +32,14 @@ test "a pin stops at the part" {
 test "a plate is the smallest rectangle that holds the pins" {
   pitted = "#####\n\n#.###\n\n###.#\n\n#####"
   expect measure(pitted, each(:front, :back), each(Reach.all)) == (3 * 2 + 2, 2)
+}
+
+test "a side that offered nothing is tried again after another's core" {
+  part = drawing.parse(
+    "..#\n.##\n#..\n\n...\n...\n###\n\n###\n.##\n##.\n\n..#\n.##\n#.#\n\n#.#\n###\n#.#"
+  )
+  var division = columns.divide(part, :z), mold = Mold.around(part)
+  expect offer_from(mold, division, trapped_in(part), :left) is none
+  add(edit mold, edit division, :z, 4)
+  expect mold.pulls == [:right, :left]
 }
