@@ -2,7 +2,9 @@
 
 ## Open questions
 
-None.
+- **Should a core be taken even if it leaves more loose inserts?** Pins that cross a long bore cut
+  its one insert into many, so a higher `--cores` can mean more inserts, or under `--max-inserts`,
+  more filling. The rule says not to look ahead, so the core is taken.
 
 ## Rules that must always hold
 

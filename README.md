@@ -2,8 +2,8 @@
 
 Finds the directions in which a part made of unit cubes can leave a rigid two-piece mold. For each
 axis it finds the trapped gaps, divides the space around the part between two halves, and tries
-sideways inserts for what's trapped. It prints the best direction, the pieces in their order of
-removal, the cubes to fill, and a map of the mold.
+sideways inserts for what's trapped, after side cores if you ask for them. It prints the best
+direction, the pieces in their order of removal, the cubes to fill, and a map of the mold.
 
 ## Running it
 
@@ -13,6 +13,7 @@ Build it with `stet build`, which writes tmp/main. Then:
     tmp/main examples/die.txt                    # takes two inserts and one cube of filling
     tmp/main examples/die.txt --max-inserts 0    # no inserts: fill whatever is trapped
     tmp/main examples/cup.txt --axis x           # see what's trapped in another direction
+    tmp/main examples/pitted-die.txt --cores 4   # four side cores in place of 14 inserts
     printf '###\n#.#\n' | tmp/main               # with no file, it reads standard input
 
 It exits with 0 when it has printed a plan, even one that needs filling, with 2 for a wrong drawing
@@ -75,8 +76,62 @@ that slide off sideways after both halves. A map of each layer follows, in which
 The search for inserts is greedy, so a mold with fewer may exist, or under `--max-inserts`, one
 with less filling.
 
-A million cubes usually take a second or two. Where many inserts block one another, as in a cloud
-of specks or under nested rings, they take about ten, and the time grows faster than the part.
+A million cubes usually take a second or two, and cores add about another. Where many inserts block
+one another, the time grows faster than the part. A cloud of specks or nested rings take about ten
+seconds, and a very long, wide pipe with scattered holes can take far longer.
+
+## Side cores
+
+A side core is a plate in one wall of the box, with pins that reach in through the closed mold.
+`--cores N` allows up to N of them, from 0 to 4, and the default is 0. Each of the four sides that
+the halves don't slide toward may get one. The cores come out first, then the halves, then the
+inserts. With `--cores 4`, the report on examples/pitted-die.txt begins:
+
+    Best direction: z (releases with cores)
+
+    Axis  Trapped gaps  Trapped cubes  Cores  Inserts  To fill  Result
+    z               14             14      4        0        0  releases with cores
+    y               14             14      4        0        0  releases with cores
+    x               14             14      4        0        0  releases with cores
+
+    Order  Piece   Slides      Cubes
+        1  core 1  +x (right)     30
+        2  core 2  +y (front)     29
+        3  core 3  -y (back)      28
+        4  core 4  -x (left)      27
+        5  half +  +z (up)       150
+        6  half -  -z (down)     143
+
+Their digits mark them on the map:
+
+    z=2
+     - - 3 3 3 3 3 - -
+     - # 3 # # # # # -
+     4 4 # # # # # 1 1
+     4 # # # # # # # 1
+     4 # # # # # # # 1
+     4 # # # # # # # 1
+     4 # # # # # # 1 1
+     - # 2 # # # 2 # -
+     - - 2 2 2 2 2 - -
+
+Each pin runs straight in to the deepest trapped cube that it can reach without meeting the part or
+an earlier core, and takes the halves' cubes on its way. The plate is the smallest rectangle of the
+wall that joins the pins. If that core would cut a half into several solids, all its pins stop
+instead at the end of the first run of trapped cubes that they enter.
+
+The core with the most trapped cubes is taken first, and a tie goes in the order +x, -x, +y, -y, +z,
+-z. Then the other sides are worked out afresh. A side gets no core if:
+
+- no trapped cube can be reached from it without meeting the part or an earlier core,
+- even the shorter pins would cut a half, or
+- N cores were taken before it.
+
+What's still trapped gets inserts and filling. `--max-inserts` doesn't count cores, so
+`--cores 4 --max-inserts 0` gives a mold with nothing loose.
+
+The choice doesn't look ahead. Pins may cut what would have been one insert into several, so more
+cores can mean more inserts, or under `--max-inserts`, more filling.
 
 ## What's proved and what's tested
 
@@ -93,18 +148,23 @@ Proved, of every plan:
 - Each piece slides out in its turn without passing through the part, the filling or a remaining
   piece. Each is checked as it's added, on every run, and that check is proved to let no blocked
   piece in and to refuse no free one.
-- The halves always pass that check. They come off first, and hold every empty cube but the trapped
-  ones. Inserts hold only trapped cubes, and slide sideways.
+- The halves always pass that check. They come off right after the cores, and hold every empty cube
+  but the cores' and the trapped ones. Inserts hold only trapped cubes, and slide sideways.
+- Each core reaches the outside of the box, and can be pulled while every other piece is still in
+  place. It slides sideways, toward a side that no other core has. No plan has more cores than
+  `--cores` allows.
 - Each cube in the mold box has exactly one owner, and the part owns just the cubes that were read
   from the drawing.
-- Each piece is one solid, joined face to face.
-- Without `--max-inserts`, only cubes that the part hides from all six sides are filled. With it,
-  no plan has more inserts than it allows.
+- Each piece is one solid, joined face to face. What a core would leave of the halves is checked on
+  every run, and that check is proved to pass just those that are one solid.
+- Without `--max-inserts`, the filling is exactly the empty cubes that the part hides from all six
+  sides, so cores never change it. With it, no plan has more inserts than it allows.
 
 Proved, of the choice and the report:
 
 - No plan that was tried has fewer cubes to fill than the chosen one. A tie goes to fewer inserts,
-  then to the lower count of trapped cubes, and then to the axis that was tried first.
+  then to fewer cores, then to the lower count of trapped cubes, and then to the axis that was tried
+  first.
 - The report's list of filling has one line for each cube that the chosen plan fills, and no
   others. The number of those lines is the count by which the plans were compared.
 - A cube in that list is marked "not joined to the part" just when no cube of its lump of filling
@@ -115,6 +175,8 @@ Only tested, on examples and on random parts:
 - The rest of reading the drawing: its cubes, which mistake is reported, and on which line.
 - Reading the options, the exit codes, trying z before y before x, and printing the report.
 - The counts of trapped gaps and trapped cubes.
+- Which sides get cores, in what order, and how far their pins and plates reach. These are compared
+  with a slow, plain model of the rules.
 - The rest of the report: its wording, the best direction, the two tables, the number in the
   heading of the filling, and the map.
 - That a limit on inserts is used up where that saves filling, each time on the largest insert that
@@ -122,4 +184,4 @@ Only tested, on examples and on random parts:
   this way is free is also checked on every run, by a panic.
 - That a run ends, and doesn't panic. Plans are tested on random parts of up to 24 cubes on a side,
   the reader and the report on up to 7, and the built program on two parts of a million cubes and
-  two that are 360,000 long.
+  three that are 360,000 long.
