@@ -2,9 +2,11 @@
 
 ## Open questions
 
-- **Should a core be taken even if it leaves more loose inserts?** Pins that cross a long bore cut
-  its one insert into many, so a higher `--cores` can mean more inserts, or under `--max-inserts`,
-  more filling. The rule says not to look ahead, so the core is taken.
+- **Should a large insert be filled when it's behind one that's too small?** `--min-insert-size` is
+  to leave out the small inserts and keep the rest. But the filling of a small one may be in a large
+  one's way, and keeping that would break rule 1. So it's filled too, as is any that it blocks in
+  turn, and one tiny insert can cost a lot of filling. Pulling the large one another way, cutting it
+  differently or joining the two might save some, but those would be new inserts, so none is tried.
 
 ## Rules that must always hold
 
@@ -19,6 +21,10 @@
 8. Every core reaches the outside of the box, and can be pulled from the closed mold while every
    other piece, the other cores included, is still in place.
 9. Unless I limit the inserts, cores never change which cubes I'm told to fill.
+10. No plan has an insert with fewer cubes than I asked for.
+11. Without `--min-insert-size`, or with 1, every report is exactly as it was before that option.
+
+Both `--max-inserts` and a `--min-insert-size` above 1 limit the inserts.
 
 ## Other rules
 
@@ -49,3 +55,8 @@
 - The counts of trapped gaps and trapped cubes include those that cores take. A half counts only the
   cubes that it keeps.
 - A side whose core would cut a half is tried again after each core that's taken.
+- A core is taken even if it leaves more inserts, or under a limit on them, more filling.
+- `--min-insert-size` keeps inserts of the unlimited plan with the same cores, each with the same
+  cubes and direction. They stay in that plan's order unless `--max-inserts` is given too.
+- An insert that's too small, or is behind one, doesn't use up any of `--max-inserts`.
+- An option's number is refused if it's above 2^63 - 1.
