@@ -13,6 +13,9 @@ import ./space { Axis, Bounds, Direction, Point, is_ahead, share_a_face }
 // The most inserts that a mold may have.
 pub type Limit = Int where it >= 0, "can't be negative"
 
+// The fewest cubes that an insert may have.
+pub type MinSize = Int where it >= 1, "has to be 1 or more"
+
 // How much of a column an insert may take, looking in from one side.
 type Reach =
   | up_to_the_part  // All its trapped cubes. Such an insert may be behind another.
@@ -185,6 +188,17 @@ fn pull_all(edit mold: Mold, axis: Axis) -> List<Insert> {
   }
 }
 
+// Of the inserts that a mold with no limit would have, pulls those that are large enough, in order.
+fn pull_large_enough(edit mold: Mold, axis: Axis, min_size: MinSize) {
+  claim only_adds_inserts(old mold, mold, axis)
+
+  var unlimited = copy mold
+  for insert in pull_all(edit unlimited, axis) {
+    // The mold refuses one that's behind an insert that was filled, so it's filled too.
+    if insert.cubes.size >= min_size { _ = mold.try_pull(insert.cubes, insert.side) }
+  }
+}
+
 // The turns of the other pieces that this one has to wait for. It leaves out those that are beyond
 // a piece that slides the same way, since that piece waits for them.
 fn blockers(mold: Mold, insert: Insert, own_turn: Int) -> Set<Int> {
@@ -203,7 +217,7 @@ fn blockers(mold: Mold, insert: Insert, own_turn: Int) -> Set<Int> {
 }
 
 // Of the inserts that a mold with no limit would have, keeps pulling the largest that can slide.
-fn pull_largest(edit mold: Mold, axis: Axis, limit: Limit) {
+fn pull_largest(edit mold: Mold, axis: Axis, limit: Limit, min_size: MinSize) {
   claim mold.pulls.size <= old mold.pulls.size + limit
   claim only_adds_inserts(old mold, mold, axis)
 
@@ -225,6 +239,7 @@ fn pull_largest(edit mold: Mold, axis: Axis, limit: Limit) {
 
   while mold.pulls.size - first_turn < limit
       and queue.pop((a, b) => goes_first(all, a, b)) is some(at) {
+    if all[at].cubes.size < min_size { break }  // No other that can slide is any larger.
     if not mold.try_pull(all[at].cubes, all[at].side) { panic("nothing was in this insert's way") }
     for behind in waiting_for[at] {
       blockers_left[behind] -= 1
@@ -238,16 +253,15 @@ fn goes_first(all: [Insert], a: Int, b: Int) -> Bool {
 }
 
 // Adds inserts to a mold whose halves open along this axis.
-pub fn add(edit mold: Mold, axis: Axis, limit: Limit?) {
+pub fn add(edit mold: Mold, axis: Axis, limit: Limit?, min_size: MinSize) {
   claim only_adds_inserts(old mold, mold, axis)
-  claim if limit is some(most) {
-    mold.pulls.size <= old mold.pulls.size + most
-  } else {
-    is_finished(mold, axis)
-  }
+  claim if limit is some(most) { mold.pulls.size <= old mold.pulls.size + most }
+  claim if limit is none and min_size == 1 { is_finished(mold, axis) }
 
   if limit is some(most) {
-    pull_largest(edit mold, axis, most)
+    pull_largest(edit mold, axis, most, min_size)
+  } else if min_size > 1 {
+    pull_large_enough(edit mold, axis, min_size)
   } else {
     _ = pull_all(edit mold, axis)
   }

@@ -2,7 +2,7 @@
 import ./columns { Division, share_of }
 import ./cores
 import ./drawing { Part, has_way_out, is_walled }
-import ./inserts { Limit, is_sideways }
+import ./inserts { Limit, MinSize, is_sideways }
 import ./mold { Mold, Owner, pieces_have_a_way_out }
 import ./space { Axis, Direction, Point }
 
@@ -82,11 +82,17 @@ fn pull_halves(edit mold: Mold, axis: Axis, division: Division) {
   mold.pull(division.minus_half, axis.minus)
 }
 
-fn plan_along(part: Part, axis: Axis, max_inserts: Limit?, max_cores: cores.Limit = 0) -> Plan {
+fn plan_along(
+  part: Part,
+  axis: Axis,
+  max_inserts: Limit?,
+  max_cores: cores.Limit = 0,
+  min_insert_size: MinSize = 1,
+) -> Plan {
   proved require is_walled(part)
   claim result.axis == axis and result.mold.part == part
   claim if max_inserts is some(most) { result.insert_count() <= most }
-  claim if max_inserts is none { result.fills_only_hidden_cubes() }
+  claim if max_inserts is none and min_insert_size == 1 { result.fills_only_hidden_cubes() }
   claim result.fills_all_hidden_cubes()
   claim result.is_cores_halves_inserts()
   claim result.has_sound_cores(max_cores)
@@ -96,7 +102,7 @@ fn plan_along(part: Part, axis: Axis, max_inserts: Limit?, max_cores: cores.Limi
   core_count = mold.pulls.size
   spec with_cores = mold
   pull_halves(edit mold, axis, division)
-  inserts.add(edit mold, axis, max_inserts)
+  inserts.add(edit mold, axis, max_inserts, min_insert_size)
   proof cores.cores_stay_free(with_cores, mold, core_count)
   proof pieces_have_a_way_out(mold)
   Plan {
@@ -119,6 +125,7 @@ pub fn survey(
   axes: Axes,
   max_inserts: Limit? = none,
   max_cores: cores.Limit = 0,
+  min_insert_size: MinSize = 1,
 ) -> Survey {
   proved require is_walled(part)
   claim result.tried.size == axes.size
@@ -131,7 +138,7 @@ pub fn survey(
   claim every plan in result.tried {
     if max_inserts is some(most) {
       plan.insert_count() <= most
-    } else {
+    } else if min_insert_size == 1 {
       plan.fills_only_hidden_cubes()
     }
   }
@@ -156,7 +163,7 @@ pub fn survey(
     }
   }
 
-  tried = axes.map(axis => plan_along(part, axis, max_inserts, max_cores))
+  tried = axes.map(axis => plan_along(part, axis, max_inserts, max_cores, min_insert_size))
   chosen_at = tried.find_min_by(plan => plan.cost()) else panic("there's always an axis")
   Survey { tried, chosen_at, max_cores }
 }

@@ -303,3 +303,39 @@ test "a larger part's cores and halves are the model's" (carving: Carving, axis:
   set_time_limit(120s)
   expect_the_model_agrees(carving.part(), axis, max_cores: 4)
 }
+
+// The size of each insert, and the count of cubes to fill, when the mold opens upward.
+fn sizes_and_filling(text: Str, min_size: MinSize, limit: Limit? = none) -> (List<Int>, Int) {
+  part = drawing.parse(text)
+  plan = plan_along(part, :z, limit, min_insert_size: min_size)
+  expect_a_sound_plan(part, plan)
+  (List.filled_by(plan.insert_count(), at => cubes_of(plan.mold, at + 2).size), plan.mold.filling())
+}
+
+// A pipe that's open to the right, with this row above its bore. Each stretch of roof traps an
+// insert, which has to wait for those to its right.
+fn pipe_under(roof: Str) -> Text {
+  wall = "#".repeat(roof.size + 1) + "\n"
+  bore = ".".repeat(roof.size)
+  [wall.repeat(3), "{wall}#{bore}\n{wall}", "{wall}#{roof}\n{wall}"].join("\n")
+}
+
+test "an insert below the least size is filled, and one of just that size is kept" {
+  expect sizes_and_filling(samples.three_pits, min_size: 1) == ([3, 2, 1], 0)
+  expect sizes_and_filling(samples.three_pits, min_size: 2) == ([3, 2], 1)
+  expect sizes_and_filling(samples.three_pits, min_size: 3) == ([3], 3)
+  expect sizes_and_filling(samples.three_pits, min_size: each(4, Int.max_value())) == ([], 6)
+}
+
+test "a limit is never spent on an insert that's too small" {
+  expect sizes_and_filling(samples.three_pits, min_size: 2, limit: 3) == ([3, 2], 1)
+  expect sizes_and_filling(samples.three_pits, min_size: 2, limit: 1) == ([3], 3)
+  expect sizes_and_filling(samples.three_pits, min_size: 2, limit: 0) == ([], 6)
+}
+
+test "the inserts behind one that's too small are filled with it" {
+  pipe = pipe_under("####.###.#.##")
+  limit: Limit? = each(none, 4)
+  expect sizes_and_filling(pipe, 1, limit) == ([2, 1, 3, 4], 0)
+  expect sizes_and_filling(pipe, 2, limit) == ([2], 8)
+}

@@ -13,6 +13,9 @@ pub const sealed = "###\n###\n###\n\n###\n#.#\n###\n\n###\n###\n###\n"
 pub const cross_drilled =
   "###\n###\n###\n\n###\n#.#\n###\n\n###\n#.#\n###\n\n###\n...\n###\n\n###\n#.#\n###\n"
 
+// A block with pits of three cubes in its front, two in its back and one in its right side.
+pub const three_pits = "#####\n#####\n#####\n\n#..##\n####.\n#...#\n\n#####\n#####\n#####\n"
+
 pub type Width = Int where 1 <= it <= 7
 pub type Tenths = Int where 1 <= it <= 9
 
