@@ -285,14 +285,16 @@ test "a larger part's plans with cores are sound" (carving: Carving, axis: Axis)
   expect_sound_plans(carving.part(), axis, max_cores: 4)
 }
 
-fn expect_the_model_agrees(part: Part, axis: Axis, max_cores: cores.Limit) {
-  mold = plan_along(part, axis, 0, max_cores).mold
-  pieces = List.filled_by(mold.pulls.size, turn => Piece {
+fn pieces_of(mold: Mold) -> List<Piece> {
+  List.filled_by(mold.pulls.size, turn => Piece {
     side: mold.pulls[turn],
     cubes: cubes_of(mold, turn),
   })
+}
 
-  expect pieces == model.cores_and_halves(part, axis, max_cores)
+fn expect_the_model_agrees(part: Part, axis: Axis, max_cores: cores.Limit) {
+  mold = plan_along(part, axis, 0, max_cores).mold
+  expect pieces_of(mold) == model.cores_and_halves(part, axis, max_cores)
 }
 
 test "the cores and halves are the model's" (scatter: Scatter, axis: Axis) {
@@ -338,4 +340,69 @@ test "the inserts behind one that's too small are filled with it" {
   limit: Limit? = each(none, 4)
   expect sizes_and_filling(pipe, 1, limit) == ([2, 1, 3, 4], 0)
   expect sizes_and_filling(pipe, 2, limit) == ([2], 8)
+}
+
+// A plain model of the pieces that are left of an unlimited plan. An insert goes next if it's large
+// enough, can slide, and is the earliest such, or under a limit, the largest.
+fn pieces_left(unlimited: Plan, min_size: Int, limit: Int?) -> List<Piece> {
+  pieces = pieces_of(unlimited.mold)
+  turns = List.filled_by(pieces.size, turn => Int(turn))
+  var gone = copy turns[..unlimited.core_count + 2]
+  for _ in 0..(limit else pieces.size) {
+    ready = turns.filter(
+      turn => pieces[turn].cubes.size >= min_size
+        and not gone.has(turn)
+        and could_slide(unlimited.mold, pieces[turn].cubes, turn, gone)
+    )
+    if ready.is_empty() { break }
+    largest = ready.sorted_by(turn => -pieces[turn].cubes.size)[0]
+    gone.push(if limit is none { ready[0] } else { largest })
+  }
+
+  gone.map(turn => pieces[turn])
+}
+
+fn expect_small_inserts_filled(part: Part, axis: Axis, max_cores: cores.Limit, min_size: MinSize) {
+  unlimited = plan_along(part, axis, none, max_cores)
+  limits: List<Limit?> = [none, 2, unlimited.insert_count()]
+  for limit in limits {
+    plan = plan_along(part, axis, limit, max_cores, min_size)
+    pieces = pieces_of(plan.mold)
+    expect_a_sound_plan(part, plan)
+    expect pieces[plan.core_count + 2..].all(insert => insert.cubes.size >= min_size)
+    expect pieces == pieces_left(unlimited, min_size, limit)
+  }
+}
+
+test "a least size leaves the pieces that the model does" (
+  scatter: Scatter,
+  axis: Axis,
+  max_cores: cores.Limit,
+) {
+  for min_size in 1..=4 {
+    expect_small_inserts_filled(scatter.part(), axis, max_cores, min_size)
+  }
+}
+
+type SmallSize = Int where 2 <= it <= 30
+
+test "a least size leaves a larger part the pieces that the model does" (
+  carving: Carving,
+  axis: Axis,
+  max_cores: cores.Limit,
+  min_size: SmallSize,
+) {
+  set_time_limit(120s)
+  expect_small_inserts_filled(carving.part(), axis, max_cores, min_size)
+}
+
+test "the inserts that are large enough keep their order, unless there's a limit too" {
+  // A groove takes inserts of 13 and 3, and the two pits above it are found in between.
+  slab = "#####\n".repeat(5)
+  groove = ".....\n.###.\n.###.\n.###.\n.....\n"
+  pits = "#..##\n#####\n####.\n#####\n#####\n"
+  text = [slab, groove, slab, pits, slab].join("\n")
+  expect sizes_and_filling(text, min_size: 1) == ([13, 2, 1, 3], 0)
+  expect sizes_and_filling(text, min_size: 2) == ([13, 2, 3], 1)
+  expect sizes_and_filling(text, min_size: 2, limit: 4) == ([13, 3, 2], 1)
 }
