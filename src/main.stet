@@ -11,16 +11,21 @@ import ./space { Axis }
 // Finds how a part made of cubes can leave a two-piece mold. Draw the part in layers from the
 // bottom up, with # for a cube, . for none, and a blank line between layers. A side core is a
 // plate with pins that reach in through the closed mold, and it comes out first. An insert is a
-// loose piece that comes out after the halves.
+// loose piece that comes out after the halves. If one is filled, so is any that it blocks.
 data Options {
-  file: cli.FileOrDash?,        // the drawing, or else standard input
-  max_cores: cores.Limit = 0,   // use at most N side cores, from 0 to 4
-  max_inserts: inserts.Limit?,  // use at most N inserts, and fill what's still trapped
-  axis: Axis?,                  // try only this axis
+  file: cli.FileOrDash?,                 // the drawing, or else standard input
+  max_cores: cores.Limit = 0,            // use at most N side cores, from 0 to 4
+  max_inserts: inserts.Limit?,           // use at most N inserts, and fill what's still trapped
+  min_insert_size: inserts.MinSize = 1,  // fill each insert that has fewer than N cubes
+  axis: Axis?,                           // try only this axis
 }
 
 Options is cli.Cli {
-  file as "FILE", max_cores as "--cores N", max_inserts as "--max-inserts N", axis as "--axis"
+  file as "FILE",
+  max_cores as "--cores N",
+  max_inserts as "--max-inserts N",
+  min_insert_size as "--min-insert-size N",
+  axis as "--axis"
 }
 
 fn complain(exit_code: u8, message: Str) -> u8 {
@@ -32,7 +37,7 @@ fn main() -> u8 {
   text = io.reader_or_stdin(options.file?.path()).read_all() catch e { return complain(2, "{e}") }
   part = drawing.parse(text) catch mistake { return complain(2, mistake.message()) }
   axes: plans.Axes = if options.axis is some(axis) { [axis] } else { [:z, :y, :x] }
-  survey = plans.survey(part, axes, options.max_inserts, options.max_cores)
+  survey = plans.survey(part, axes, options.max_inserts, options.max_cores, options.min_insert_size)
   io.with_stdout(print => print(report.write(survey))) catch e {
     return complain(3, "the output is incomplete: {e}")
   }

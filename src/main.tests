@@ -12,6 +12,13 @@ const short_cores_report: Str = embed "../test/cores/short.out"
 const fewest_cores_report: Str = embed "../test/cores/fewest.out"
 const refused_cores_report: Str = embed "../test/cores/refused.out"
 const mixed_cores_report: Str = embed "../test/cores/mixed.out"
+const one_filled_report: Str = embed "../test/min-size/one-filled.out"
+const none_filled_report: Str = embed "../test/min-size/none-filled.out"
+const turned_report: Str = embed "../test/min-size/turned.out"
+const all_filled_report: Str = embed "../test/min-size/all-filled.out"
+const spare_limit_report: Str = embed "../test/min-size/spare-limit.out"
+const tight_limit_report: Str = embed "../test/min-size/tight-limit.out"
+const small_cores_report: Str = embed "../test/min-size/cores.out"
 
 fn with_tool(scene: fn()) {
   scenarios.run(main, autostart: false, files: [("die", die)], scene)
@@ -117,4 +124,52 @@ test "a side gets no core if short pins would cut a half too" with scenarios {
 test "what the cores leave gets inserts and filling" with scenarios {
   input = "#####\n#####\n#####\n\n#####\n#.##.\n##.##\n\n#####\n###.#\n#####\n"
   expect_report("--cores 1", input, mixed_cores_report)
+}
+
+test "an insert that's too small is listed and shown as filling" with scenarios {
+  scenarios.run(main, autostart: false, files: [("block.txt", samples.three_pits)], () => {
+    expect run_command("block.txt --min-insert-size 2 --axis z")
+      == CommandResult { stdout: one_filled_report }
+  })
+}
+
+test "a least size of 1 is the same as not asking for one" with scenarios {
+  option = each("", "--min-insert-size 1")
+  with_tool(() => {
+    expect run_command(option, input: samples.three_pits)
+      == CommandResult { stdout: none_filled_report }
+    expect run_command("die {option}") == CommandResult { stdout: die_report }
+  })
+}
+
+test "a direction with no small insert becomes the best" with scenarios {
+  expect_report("--min-insert-size 2", samples.three_pits, turned_report)
+}
+
+test "if every direction has small inserts, the least filling wins" with scenarios {
+  expect_report("--min-insert-size 3", samples.three_pits, all_filled_report)
+}
+
+test "a limit with room to spare takes no small insert" with scenarios {
+  options = "--min-insert-size 3 --max-inserts 2 --axis z"
+  expect_report(options, samples.three_pits, spare_limit_report)
+}
+
+test "a limit still leaves out an insert that's large enough" with scenarios {
+  options = "--min-insert-size 2 --max-inserts 1 --axis x"
+  expect_report(options, samples.three_pits, tight_limit_report)
+}
+
+test "a core may be smaller than the least insert" with scenarios {
+  expect_report("--min-insert-size 5 --cores 2 --axis z", samples.three_pits, small_cores_report)
+}
+
+test "a least size that isn't a whole number from 1 is refused by name" with scenarios {
+  with_tool(() => {
+    for wrong in ["0", "-1", "two", "1.5", "99999999999999999999", ""] {
+      refused = run_command("--min-insert-size {wrong}", input: samples.three_pits)
+      expect refused.exit_code == 2 and refused.stdout == ""
+      expect refused.stderr.lines()[0].contains("--min-insert-size")
+    }
+  })
 }

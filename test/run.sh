@@ -29,6 +29,8 @@ expect_exit 0 "$PROGRAM" --help
 expect_text out usage
 expect_text out '--cores N'
 expect_text out 'plate with pins'
+expect_text out '--min-insert-size N'
+expect_text out 'fewer than N cubes'
 
 if [ -w /dev/full ]; then
   expect_exit 3 sh -c '"$PROGRAM" part > /dev/full'
