@@ -1,4 +1,4 @@
-import ./space { Bounds, Point }
+import ./space { Bounds, Point, has_no_repeats }
 
 // One value for each cube in a box.
 pub type Grid<T: Plain + Equal> { pub readonly bounds: Bounds, values: List<T> }
@@ -54,6 +54,11 @@ pub fn Grid.set(edit self, cube: Point, value: T) {
     }
   }
 
+  claim every counted: T {
+    @count(counted)
+      == (old self).count(counted) - Int((old self).at(cube) == counted) + Int(value == counted)
+  }
+
   @values[index_of(@bounds, cube)] = value
 }
 
@@ -64,6 +69,17 @@ pub fn Grid.set_all(edit self, cubes: [Point], value: T) {
     if @bounds.has(other) {
       @at(other) == if cubes.has(other) { value } else { (old self).at(other) }
     }
+  }
+
+  // A value that isn't overwritten loses no cubes, and the new one gains each that's new to it.
+  claim every kept: T {
+    if every cube in cubes { (old self).at(cube) != kept } {
+      @count(kept) >= (old self).count(kept)
+    }
+  }
+
+  claim if has_no_repeats(cubes) and every cube in cubes { (old self).at(cube) != value } {
+    @count(value) == (old self).count(value) + cubes.size
   }
 
   for cube in cubes { @set(cube, value) }

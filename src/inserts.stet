@@ -8,7 +8,7 @@ import ./drawing { has_way_out }
 import ./grid { Grid }
 import ./mold { Mold, only_pieces_ahead }
 import ./solids { is_cut_off, is_one_solid }
-import ./space { Axis, Bounds, Direction, Point, is_ahead, share_a_face }
+import ./space { Axis, Bounds, Direction, Point, has_no_repeats, is_ahead, share_a_face }
 
 // The most inserts that a mold may have.
 pub type Limit = Int where it >= 0, "can't be negative"
@@ -36,6 +36,10 @@ pub spec fn is_sideways(side: Direction, axis: Axis) -> Bool {
 spec fn only_adds_inserts(before: Mold, after: Mold, axis: Axis) -> Bool {
   after.only_adds_to(before)
     and every turn in before.pulls.size..after.pulls.size { is_sideways(after.pulls[turn], axis) }
+}
+
+spec fn adds_no_small_piece(before: Mold, after: Mold, min_size: Int) -> Bool {
+  every turn in before.pulls.size..after.pulls.size { after.size_of(turn) >= min_size }
 }
 
 // Whether the part hides every unclaimed cube from this side.
@@ -191,6 +195,7 @@ fn pull_all(edit mold: Mold, axis: Axis) -> List<Insert> {
 // Of the inserts that a mold with no limit would have, pulls those that are large enough, in order.
 fn pull_large_enough(edit mold: Mold, axis: Axis, min_size: MinSize) {
   claim only_adds_inserts(old mold, mold, axis)
+  claim adds_no_small_piece(old mold, mold, min_size)
 
   var unlimited = copy mold
   for insert in pull_all(edit unlimited, axis) {
@@ -220,6 +225,7 @@ fn blockers(mold: Mold, insert: Insert, own_turn: Int) -> Set<Int> {
 fn pull_largest(edit mold: Mold, axis: Axis, limit: Limit, min_size: MinSize) {
   claim mold.pulls.size <= old mold.pulls.size + limit
   claim only_adds_inserts(old mold, mold, axis)
+  claim adds_no_small_piece(old mold, mold, min_size)
 
   first_turn = mold.pulls.size
   var unlimited = copy mold
@@ -255,6 +261,7 @@ fn goes_first(all: [Insert], a: Int, b: Int) -> Bool {
 // Adds inserts to a mold whose halves open along this axis.
 pub fn add(edit mold: Mold, axis: Axis, limit: Limit?, min_size: MinSize) {
   claim only_adds_inserts(old mold, mold, axis)
+  claim adds_no_small_piece(old mold, mold, min_size)
   claim if limit is some(most) { mold.pulls.size <= old mold.pulls.size + most }
   claim if limit is none and min_size == 1 { is_finished(mold, axis) }
 

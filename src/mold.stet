@@ -6,7 +6,7 @@ part proofs/mold
 import ./drawing { Part }
 import ./grid { Grid }
 import ./solids { is_one_solid }
-import ./space { Direction, Point, is_ahead }
+import ./space { Direction, Point, has_no_repeats, is_ahead }
 
 // A cube that no piece has taken has to be filled. A piece is known by its turn, counted from 0.
 pub type Owner = part | filling | piece(turn: Int)
@@ -73,6 +73,9 @@ pub spec fn Mold.is_in(self, cube: Point, turn: Int) -> Bool {
   @owners.bounds.has(cube) and @owners.at(cube) is :piece(owner) and owner == turn
 }
 
+// How many cubes of the box a piece owns.
+pub spec fn Mold.size_of(self, turn: Int) -> Int { @owners.count(:piece(turn)) }
+
 // Whether an earlier mold's pieces are as they were, and any new ones came out of its filling.
 pub spec fn Mold.only_adds_to(self, before: Mold) -> Bool {
   @part == before.part and before.pulls.is_prefix_of(@pulls) and every cube: Point {
@@ -115,6 +118,10 @@ pub fn Mold.try_pull(edit self, cubes: [Point], direction: Direction) -> Bool {
       }
     }
   }
+
+  // No earlier piece shrinks, and the new one is as large as its list.
+  claim every earlier in 0..(old @pulls).size { @size_of(earlier) >= (old self).size_of(earlier) }
+  claim if result and has_no_repeats(cubes) { @size_of((old @pulls).size) >= cubes.size }
 
   if not cubes.all(cube => @owners.at(cube) is :filling) { return false }
   turn = @pulls.size

@@ -35,6 +35,10 @@ spec fn Plan.is_half(self, owner: Owner) -> Bool {
   owner is :piece(turn) and @core_count <= turn < @core_count + half_count
 }
 
+spec fn Plan.has_no_insert_below(self, min_size: Int) -> Bool {
+  every turn in @core_count + half_count..@mold.pulls.size { @mold.size_of(turn) >= min_size }
+}
+
 // Whether no straight pull could free any of the filling.
 spec fn Plan.fills_only_hidden_cubes(self) -> Bool {
   every cube: Point {
@@ -96,6 +100,7 @@ fn plan_along(
   claim result.fills_all_hidden_cubes()
   claim result.is_cores_halves_inserts()
   claim result.has_sound_cores(max_cores)
+  claim result.has_no_insert_below(min_insert_size)
 
   var division = columns.divide(part, axis), mold = Mold.around(part)
   cores.add(edit mold, edit division, axis, max_cores)
@@ -133,6 +138,7 @@ pub fn survey(
   claim every plan in result.tried { plan.is_cores_halves_inserts() }
   claim every plan in result.tried { plan.has_sound_cores(max_cores) }
   claim every plan in result.tried { plan.fills_all_hidden_cubes() }
+  claim every plan in result.tried { plan.has_no_insert_below(min_insert_size) }
 
   // A limit on inserts is kept, and without one no cube is filled needlessly.
   claim every plan in result.tried {

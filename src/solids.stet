@@ -1,7 +1,7 @@
 part proofs/solids
 
 import ./grid { Grid }
-import ./space { Bounds, Direction, Point, is_ahead, is_between, share_a_face }
+import ./space { Bounds, Direction, Point, has_no_repeats, is_ahead, is_between, share_a_face }
 
 // Whether none of the cubes that are outside this group is joined to it.
 pub spec fn is_cut_off(group: [Point], cubes: [Point]) -> Bool {
@@ -31,6 +31,7 @@ pub fn split(bounds: Bounds, cubes: [Point]) -> List<List<Point>> {
 
   // No cube is lost or repeated.
   claim result.is_empty() == cubes.is_empty()
+  claim every solid in result { has_no_repeats(solid) }
   claim every cube: Point {
     result.flat_map(solid => solid).count_of(cube) == Int(cubes.has(cube))
   }

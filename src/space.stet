@@ -37,6 +37,10 @@ pub spec fn Point.along(self, axis: Axis) -> Int {
   }
 }
 
+pub spec fn has_no_repeats(cubes: [Point]) -> Bool {
+  every cube: Point { cubes.count_of(cube) <= 1 }
+}
+
 pub type Length = Int where it >= 1
 
 // A box of cubes that has one corner at (0, 0, 0), and these lengths.

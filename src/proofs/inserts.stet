@@ -1,7 +1,7 @@
 part of inserts
 
 spec fn is_well_formed(insert: Insert, axis: Axis) -> Bool {
-  is_one_solid(insert.cubes) and is_sideways(insert.side, axis)
+  is_one_solid(insert.cubes) and has_no_repeats(insert.cubes) and is_sideways(insert.side, axis)
 }
 
 spec fn is_candidate(insert: Insert, mold: Mold, axis: Axis, reach: Reach) -> Bool {
