@@ -31,6 +31,10 @@ expect_line '^z +255000 +255000 +255000 +0  releases with inserts$'
 timeout 60 "$PROGRAM" lattice --max-inserts 200000 > out
 expect_line '^z +255000 +255000 +200000 +55000  needs filling$'
 
+# Each of those inserts is a single cube.
+timeout 60 "$PROGRAM" lattice --min-insert-size 2 > out
+expect_line '^z +255000 +255000 +0 +255000  needs filling$'
+
 # Cores fill the same hollow. In the lattice, every side has to try both lengths of pin.
 timeout 60 "$PROGRAM" hollow --cores 4 > out
 expect_line '^Fill 941,192 cubes:$'

@@ -58,3 +58,10 @@ timeout 20 "$PROGRAM" part --axis y --cores 1 --max-inserts 1 > out ||
   { echo "exit code $? for the comb"; exit 1; }
 grep -qE '^y .* 1 +1 +0  releases with inserts$' out ||
   { echo "wrong plan for the comb"; head -n 4 out; exit 1; }
+
+# Once the small inserts under the channel's tabs are filled, the long one can't leave.
+draw "$channel" 4 x y z 0
+timeout 20 "$PROGRAM" part --axis z --min-insert-size 2 > out ||
+  { echo "exit code $? for the filled channel"; exit 1; }
+grep -qE '^z +539997 +539997 +0 +539997  needs filling$' out ||
+  { echo "wrong plan for the filled channel"; head -n 4 out; exit 1; }
