@@ -9,12 +9,13 @@ direction, the pieces in their order of removal, the cubes to fill, and a map of
 
 Build it with `stet build`, which writes tmp/main. Then:
 
-    tmp/main examples/cup.txt                    # two halves release it
-    tmp/main examples/die.txt                    # takes two inserts and one cube of filling
-    tmp/main examples/die.txt --max-inserts 0    # no inserts: fill whatever is trapped
-    tmp/main examples/cup.txt --axis x           # see what's trapped in another direction
-    tmp/main examples/pitted-die.txt --cores 4   # four side cores in place of 14 inserts
-    printf '###\n#.#\n' | tmp/main               # with no file, it reads standard input
+    tmp/main examples/cup.txt                      # two halves release it
+    tmp/main examples/die.txt                      # takes two inserts and one cube of filling
+    tmp/main examples/die.txt --max-inserts 0      # no inserts: fill whatever is trapped
+    tmp/main examples/die.txt --min-insert-size 2  # fill in place of inserts of one cube
+    tmp/main examples/cup.txt --axis x             # see what's trapped in another direction
+    tmp/main examples/pitted-die.txt --cores 4     # four side cores in place of 14 inserts
+    printf '###\n#.#\n' | tmp/main                 # with no file, it reads standard input
 
 It exits with 0 when it has printed a plan, even one that needs filling, with 2 for a wrong drawing
 or option, and with 3 if the output couldn't be written.
@@ -80,6 +81,26 @@ A million cubes usually take a second or two, and cores add about another. Where
 one another, the time grows faster than the part. A cloud of specks or nested rings take about ten
 seconds, and a very long, wide pipe with scattered holes can take far longer.
 
+## Filling in place of tiny inserts
+
+`--min-insert-size N` leaves out each insert that has fewer than N cubes, and fills its cubes. N is
+1 or more, and the default of 1 leaves out none. The inserts that remain keep their order, and are
+lettered from A. The new filling counts like any other, so another direction may become the best.
+Cores and halves may have any size, and the option doesn't change them.
+
+A larger insert is filled too if it would have to slide through the new filling. With
+`--axis z --min-insert-size 2`, filling A here shuts B in, so all four cubes are filled:
+
+     + # # # # # # +
+     + # B B B + A +
+     + # # # # # # +
+
+The plan doesn't look for another way to cut or pull such an insert, so on a tangled part, tiny
+inserts can cost far more filling than their own cubes.
+
+With `--max-inserts` as well, a plan takes the largest insert that can slide each time, as usual,
+but never one that's too small.
+
 ## Side cores
 
 A side core is a plate in one wall of the box, with pins that reach in through the closed mold.
@@ -131,7 +152,7 @@ What's still trapped gets inserts and filling. `--max-inserts` doesn't count cor
 `--cores 4 --max-inserts 0` gives a mold with nothing loose.
 
 The choice doesn't look ahead. Pins may cut what would have been one insert into several, so more
-cores can mean more inserts, or under `--max-inserts`, more filling.
+cores can mean more inserts, or under `--max-inserts` or `--min-insert-size`, more filling.
 
 ## What's proved and what's tested
 
@@ -157,8 +178,10 @@ Proved, of every plan:
   from the drawing.
 - Each piece is one solid, joined face to face. What a core would leave of the halves is checked on
   every run, and that check is proved to pass just those that are one solid.
-- Without `--max-inserts`, the filling is exactly the empty cubes that the part hides from all six
-  sides, so cores never change it. With it, no plan has more inserts than it allows.
+- Without `--max-inserts` or a `--min-insert-size` above 1, the filling is exactly the empty cubes
+  that the part hides from all six sides, so cores never change it.
+- No plan has more inserts than `--max-inserts` allows, or an insert that owns fewer cubes than
+  `--min-insert-size` asks for. That the other inserts are kept is only tested.
 
 Proved, of the choice and the report:
 
@@ -182,6 +205,9 @@ Only tested, on examples and on random parts:
 - That a limit on inserts is used up where that saves filling, each time on the largest insert that
   can slide, and in a tie on the one that's earlier in the unlimited plan. That the insert picked
   this way is free is also checked on every run, by a panic.
+- That `--min-insert-size` keeps every insert that's large enough and can still slide, in its order
+  or as `--max-inserts` picks them, and leaves the cores and halves alone. These are compared with a
+  plain model. That a size of 1 changes nothing.
 - That a run ends, and doesn't panic. Plans are tested on random parts of up to 24 cubes on a side,
   the reader and the report on up to 7, and the built program on two parts of a million cubes and
   three that are 360,000 long.
