@@ -156,32 +156,33 @@ cores can mean more inserts, or under `--max-inserts` or `--min-insert-size`, mo
 
 ## What's proved and what's tested
 
-The proofs hold for any size. Those about plans start at the part as it was read. They say what's
-true of a plan once it's made, and not that every run ends with one.
+The proofs hold for a part of any size. They're about the plans that the program works out from the
+cubes it has read. Reading those cubes and printing a plan are only tested, except where noted, and
+so is that a run finishes at all.
 
 Proved, of reading the drawing:
 
-- The reader refuses any drawing in which two rows have only comment lines between them, and refuses
-  no other for that reason.
+- A drawing is refused if two rows have only comment lines between them. No other drawing is refused
+  for that reason.
 
 Proved, of every plan:
 
 - Each piece slides out in its turn without passing through the part, the filling or a remaining
-  piece. Each is checked as it's added, on every run, and that check is proved to let no blocked
-  piece in and to refuse no free one.
-- The halves always pass that check. They come off right after the cores, and hold every empty cube
-  but the cores' and the trapped ones. Inserts hold only trapped cubes, and slide sideways.
+  piece. Every run checks each piece before adding it, and that check is proved to be right.
+- Both halves always slide off, right after the cores. They hold every empty cube that isn't trapped
+  or in a core. Inserts hold only trapped cubes, and slide sideways.
 - Each core reaches the outside of the box, and can be pulled while every other piece is still in
   place. It slides sideways, toward a side that no other core has. No plan has more cores than
   `--cores` allows.
 - Each cube in the mold box has exactly one owner, and the part owns just the cubes that were read
   from the drawing.
-- Each piece is one solid, joined face to face. What a core would leave of the halves is checked on
-  every run, and that check is proved to pass just those that are one solid.
+- Each piece is one solid, joined face to face. Every run checks that a core won't cut a half apart,
+  and that check is proved to be right.
 - Without `--max-inserts` or a `--min-insert-size` above 1, the filling is exactly the empty cubes
   that the part hides from all six sides, so cores never change it.
-- No plan has more inserts than `--max-inserts` allows, or an insert that owns fewer cubes than
-  `--min-insert-size` asks for. That the other inserts are kept is only tested.
+- No plan has more inserts than `--max-inserts` allows, or an insert with fewer cubes than
+  `--min-insert-size` asks for. With either limit, which inserts are kept is only tested, and so is
+  how much extra is filled.
 
 Proved, of the choice and the report:
 
@@ -190,24 +191,25 @@ Proved, of the choice and the report:
   first.
 - The report's list of filling has one line for each cube that the chosen plan fills, and no
   others. The number of those lines is the count by which the plans were compared.
-- A cube in that list is marked "not joined to the part" just when no cube of its lump of filling
-  shares a face with the part.
+- A cube in that list is marked "not joined to the part" exactly when it isn't joined to the part
+  face to face, either directly or through other filling.
 
 Only tested, on examples and on random parts:
 
 - The rest of reading the drawing: its cubes, which mistake is reported, and on which line.
-- Reading the options, the exit codes, trying z before y before x, and printing the report.
+- Reading the options, the exit codes, and trying z before y before x.
 - The counts of trapped gaps and trapped cubes.
 - Which sides get cores, in what order, and how far their pins and plates reach. These are compared
   with a slow, plain model of the rules.
-- The rest of the report: its wording, the best direction, the two tables, the number in the
-  heading of the filling, and the map.
-- That a limit on inserts is used up where that saves filling, each time on the largest insert that
-  can slide, and in a tie on the one that's earlier in the unlimited plan. That the insert picked
-  this way is free is also checked on every run, by a panic.
+- The rest of the printed report: its wording, the best direction, the table of axes, the order of
+  removal, the number in the heading of the filling, and the map.
+- That `--max-inserts` keeps the largest insert that can slide each time, until the limit is reached
+  or none is left. A tie goes to the one that's earlier in the plan with no limit. Every run also
+  checks that the insert can slide, and would stop with an error if it couldn't.
 - That `--min-insert-size` keeps every insert that's large enough and can still slide, in its order
   or as `--max-inserts` picks them, and leaves the cores and halves alone. These are compared with a
-  plain model. That a size of 1 changes nothing.
-- That a run ends, and doesn't panic. Plans are tested on random parts of up to 24 cubes on a side,
-  the reader and the report on up to 7, and the built program on two parts of a million cubes and
-  three that are 360,000 long.
+  plain model.
+- That `--min-insert-size 1` changes nothing.
+- That a run finishes without crashing. Plans are tested on random parts of up to 24 cubes on a
+  side, the reader and the report on up to 7, and the built program on two parts of a million cubes
+  and three that are 360,000 long.
