@@ -4,6 +4,7 @@ import ./samples
 
 const die: Str = embed "../examples/die.txt"
 const die_report: Str = embed "../test/die.out"
+const sealed_report: Str = embed "../test/sealed.out"
 const pitted_die: Str = embed "../examples/pitted-die.txt"
 const four_cores_report: Str = embed "../test/cores/four.out"
 const two_cores_report: Str = embed "../test/cores/two.out"
@@ -57,6 +58,28 @@ test "layers with only a comment line between them get no plan" with scenarios {
       + "add a blank line to end the layer, or put the comment beside a row\n"
     expect run_command("", input: sealed) == CommandResult { exit_code: 2, stderr }
   })
+}
+
+fn expect_line_break_refused(input: Str, place: Str, name: Str) {
+  stderr = "mold-check: {place}: a line has to end with LF or CR LF, and not with {name}\n"
+  expect run_command("", input: input) == CommandResult { exit_code: 2, stderr }
+}
+
+test "a drawing with a line break in a comment gets no plan" with scenarios {
+  with_tool(() => {
+    lost_lid = samples.cup + "\n; lid\u{2028}###\u{2028}###\u{2028}###\n"
+    expect_line_break_refused(lost_lid, "line 9, column 6", "U+2028")
+    expect_line_break_refused("###\r\n#.# ; pit\u{85}###\r\n", "line 2, column 10", "U+0085")
+    expect_line_break_refused("###\n; top\u{c}#.#\n###\n", "line 2, column 6", "U+000C")
+    several = "###\n##\n\n; a\u{b}###\u{2029}###\r###\n"
+    expect_line_break_refused(several, "line 4, column 4", "U+000B")
+    expect_line_break_refused("; cup\u{2029}\n#x#\n", "line 1, column 6", "U+2029")
+  })
+}
+
+test "a comment may have any other text, and form feeds around it" with scenarios {
+  input = "; Å box… 3 × 3\u{c}\n{samples.cup}\n\u{c}; lid\u{c} \r\n###\n###\n### ; end\n"
+  expect_report("", input, sealed_report)
 }
 
 test "the options narrow the plans that are tried" with scenarios {
