@@ -46,6 +46,25 @@ spec fn has_comment_between_rows(lines: [List<u8>]) -> Bool {
   }
 }
 
+// Whether an editor may show a new line here. Besides LF, these are all of Unicode's line breaks.
+spec fn is_line_break(line: [u8], at: Int) -> Bool {
+  appears_at(line, "\r", at)
+    or appears_at(line, "\u{b}", at)
+    or appears_at(line, "\u{c}", at)
+    or appears_at(line, "\u{85}", at)
+    or appears_at(line, "\u{2028}", at)
+    or appears_at(line, "\u{2029}", at)
+}
+
+// Whether a comment runs on past a line break, into more than white space.
+spec fn hides_text(line: [u8]) -> Bool {
+  any at in 0..line.size {
+    line[..at].has(';')
+      and is_line_break(line, at)
+      and any later in at + 1..line.size { not line[later].is_space() }
+  }
+}
+
 pub type Mistake =
   | unknown_character(line: Int, column: Int)
   | lone_return(line: Int, column: Int)
@@ -147,6 +166,11 @@ pub fn parse(text: [u8]) -> Part {
   // There's no telling whether such a comment was meant to end a layer.
   claim if has_comment_between_rows(lines_of(text)) { fails }
   claim if fails Mistake.comment_between_rows(_) { has_comment_between_rows(lines_of(text)) }
+
+  // What looks like a line of its own is never dropped as part of a comment.
+  claim if succeeds {
+    every line in lines_of(text) { not hides_text(line) }
+  }
 
   layers = read_layers(text)
   var part = Grid.filled(measure(layers), false)

@@ -65,6 +65,18 @@ test "however its lines end, a drawing is read whole or refused" (scatter: Scatt
   expect part.cubes_with(true) == scatter.part().cubes_with(true)
 }
 
+test "whichever of its lines end with another break, a drawing is read whole or refused" (
+  scatter: Scatter,
+  seed: u32,
+) {
+  other_end = each("\r", "\u{b}", "\u{c}", "\u{85}", "\u{2028}", "\u{2029}")
+  lines = annotated(scatter.drawing(), "\n", seed).lines().map(line => "{line}\n")
+  for at in 0..lines.size {
+    text = lines[..at].join("") + lines[at..].join("").replace("\n", other_end)
+    if complaint(text) == "accepted" { expect parse(text) == scatter.part() }
+  }
+}
+
 test "a mistake is named with its line" {
   expect complaint("##\n#x") == "line 2, column 2: expected # or ."
   expect complaint(" #") == "line 1, column 1: expected # or ."
