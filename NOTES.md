@@ -23,6 +23,7 @@
 9. Unless I limit the inserts, cores never change which cubes I'm told to fill.
 10. No plan has an insert with fewer cubes than I asked for.
 11. Without `--min-insert-size`, or with 1, every report is exactly as it was before that option.
+12. A drawing never gets a plan if a line break hides text in a comment.
 
 Both `--max-inserts` and a `--min-insert-size` above 1 limit the inserts.
 
@@ -37,11 +38,13 @@ Both `--max-inserts` and a `--min-insert-size` above 1 limit the inserts.
 - The box is the whole drawing and its wall, so a margin of `.` makes the walls thicker.
 - A piece moves in one straight line, and may rub along a face. Draft, friction, strength and the
   pouring hole aren't considered.
-- Lines end with LF or CR LF. A lone CR with more text after it is refused, even in a comment.
+- A wrong line end is reported before a wrong character on the same line, and of several, the first.
+  Its column counts bytes, so `Å` is two.
 - Comment lines between two rows are refused with the number of the first. A wrong character or a
-  lone CR is reported instead if it comes no later than the row that follows them. Otherwise they go
-  before any other mistake, such as uneven rows, uneven layers or no cubes.
-- A form feed is white space, so a comment that follows one is still a comment line.
+  wrong line end is reported instead if it comes no later than the row that follows them. Otherwise
+  they go before any other mistake, such as uneven rows, uneven layers or no cubes.
+- A form feed is white space, so a comment that follows one is still a comment line. A vertical tab
+  isn't white space.
 - A drawing with no cubes is refused.
 - A part in several bodies gets one mold and no warning, even where the filling joins them.
 - Filling that isn't joined to the part, even through other filling, is listed with a warning.

@@ -43,6 +43,15 @@ telling whether the layer was meant to end there. Add a blank line, or put the c
 That can't catch every missing blank line. Only a blank line ends a layer, so rows with nothing
 between them are one layer, whatever a comment beside them says.
 
+Lines end with LF or CR LF. Some editors show other characters as a new line too, and a comment
+would hide the rows after one. So a drawing is refused if a comment has U+2028, U+2029, U+0085, a
+vertical tab (U+000B) or a form feed (U+000C), or if any line has a lone CR:
+
+    line 9, column 6: a line has to end with LF or CR LF, and not with U+2028
+
+Form feeds and CRs in the white space that ends a line are allowed, as is any other text in a
+comment.
+
 ## Reading the plan
 
 The report on examples/die.txt begins:
@@ -164,6 +173,8 @@ Proved, of reading the drawing:
 
 - A drawing is refused if two rows have only comment lines between them. No other drawing is refused
   for that reason.
+- A drawing is refused if a comment has a lone CR or one of the five other line breaks, with more
+  than white space after it.
 
 Proved, of every plan:
 

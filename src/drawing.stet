@@ -65,9 +65,19 @@ spec fn hides_text(line: [u8]) -> Bool {
   }
 }
 
+// What an editor may show as a new line, though it doesn't end one here.
+pub table LineBreak   | text: Str  | label: Str {
+  lone_return         | "\r"       | "CR alone"
+  vertical_tab        | "\u{b}"    | "U+000B"
+  form_feed           | "\u{c}"    | "U+000C"
+  next_line           | "\u{85}"   | "U+0085"
+  line_separator      | "\u{2028}" | "U+2028"
+  paragraph_separator | "\u{2029}" | "U+2029"
+}
+
 pub type Mistake =
   | unknown_character(line: Int, column: Int)
-  | lone_return(line: Int, column: Int)
+  | wrong_line_end(line: Int, column: Int, found: LineBreak)
   | comment_between_rows(line: Int)
   | uneven_row(line: Int, found: Int, expected: Int)
   | uneven_layer(line: Int, found: Int, expected: Int)
@@ -76,8 +86,8 @@ pub type Mistake =
 pub fn Mistake.message(self) -> Text {
   match self {
     :unknown_character(line, column) => "line {line}, column {column}: expected # or ."
-    :lone_return(line, column) =>
-      "line {line}, column {column}: a line has to end with LF or CR LF, and not with CR alone"
+    :wrong_line_end(line, column, found) =>
+      "line {line}, column {column}: a line has to end with LF or CR LF, and not with {found.label}"
     :comment_between_rows(line) => "line {line}: a comment line between two rows: "
       + "add a blank line to end the layer, or put the comment beside a row"
     :uneven_row(line, found, expected) =>
@@ -89,17 +99,38 @@ pub fn Mistake.message(self) -> Text {
 
 data Row { line: Int, cells: List<u8> }
 
+// Finds the first lone CR, or other line break in a comment, where it would hide the rows after it.
+// The white space that ends a line hides nothing, so that may have CRs and form feeds.
+fn find_stray_break(line: [u8]) -> (Int, LineBreak)? {
+  claim if hides_text(line) { result is not none }
+
+  comment_start = line.find_or_end(';')
+  for at in 0..line.trim_end().size {
+    if line[at] == '\r' { return (at, :lone_return) }
+    if at > comment_start
+        and LineBreak.all.first_where(each => line[at..].starts_with(each.text)) is some(found) {
+      return (at, found)
+    }
+  }
+
+  none
+}
+
 // Splits the text at blank lines. A `;` begins a comment, and a line that's only a comment
 // doesn't end a layer, but no more of that layer's rows may follow it.
 fn read_layers(text: [u8]) -> List<List<Row>> {
   claim if has_comment_between_rows(lines_of(text)) { fails }
   claim if fails Mistake.comment_between_rows(_) { has_comment_between_rows(lines_of(text)) }
+  claim if succeeds {
+    every each in lines_of(text) { not hides_text(each) }
+  }
 
   spec lines = lines_of(text)
   var layers = List<List<Row>>(), line = 0
   var last_row_line: Int? = none  // This is none between layers.
   for characters in (text.strip_prefix("\u{feff}") else text).split('\n') {
     invariant 0 <= line <= lines.size and _rest.remaining() == lines[line..]
+    invariant every at in 0..line { not hides_text(lines[at]) }
     invariant not has_comment_between_rows(lines[..line])
     invariant if last_row_line is some(last) { is_row_then_comments(lines, last - 1, line) }
     invariant every at in 0..line {
@@ -107,9 +138,9 @@ fn read_layers(text: [u8]) -> List<List<Row>> {
     }
 
     line += 1
-
-    // An editor may show this as a new line, and a comment would hide the rows that follow it.
-    if characters.trim_end().find('\r') is some(index) { fail Mistake.lone_return(line, index + 1) }
+    if find_stray_break(characters) is some((index, found)) {
+      fail Mistake.wrong_line_end(line, index + 1, found)
+    }
 
     (drawn, comment) = characters.cut(';')
     cells = drawn.trim_end()

@@ -125,7 +125,10 @@ table Line        | text: Str {
 fn expected_complaint(lines: [Line]) -> Text {
   for at, line in lines {
     if line is :wrong_row { return Mistake.unknown_character(at + 1, 1).message() }
-    if line is :comment_with_cr { return Mistake.lone_return(at + 1, 2).message() }
+    if line is :comment_with_cr {
+      return Mistake.wrong_line_end(at + 1, 2, :lone_return).message()
+    }
+
     if line is :comment | :blank { continue }
     above = lines[..at].find_last_where(earlier => earlier is not :comment) else continue
     if lines[above] is not :blank and lines[above + 1] is :comment {
@@ -159,6 +162,46 @@ test "a comment can't swallow the rows after a lone CR" {
     == "line 1, column 11: a line has to end with LF or CR LF, and not with CR alone"
   expect complaint("###\n; the hole\r#.#\n###\n")
     == "line 2, column 11: a line has to end with LF or CR LF, and not with CR alone"
+}
+
+fn line_end_complaint(line: Int, column: Int, name: Str) -> Text {
+  "line {line}, column {column}: a line has to end with LF or CR LF, and not with {name}"
+}
+
+test "a line break in a comment has the column and the rank of a lone CR" {
+  (other_end, name) = each(
+    ("\u{b}", "U+000B"),
+    ("\u{c}", "U+000C"),
+    ("\u{85}", "U+0085"),
+    ("\u{2028}", "U+2028"),
+    ("\u{2029}", "U+2029"),
+  )
+  text =
+    each("\u{feff}; Å…\r#", "x ;\r#", "x\n;\r#", "#\n;\n# ;\r#", "#\n;\n#\n;\r#", "#\n##\n;\r#")
+  expect complaint(text.replace("\r", other_end)) == complaint(text).replace("CR alone", name)
+}
+
+test "of the lone CRs and the breaks in a comment, the first is named" {
+  expect complaint("#\r;\u{2028}#") == line_end_complaint(1, 2, "CR alone")
+  expect complaint("#;\r\u{2028}") == line_end_complaint(1, 3, "CR alone")
+  expect complaint("#;\u{85}\r#") == line_end_complaint(1, 3, "U+0085")
+  expect complaint("#\u{b};\u{2029}#") == line_end_complaint(1, 4, "U+2029")
+}
+
+test "only a form feed or a CR may trail a comment" {
+  expect complaint(each("#;\u{c}", "#;\r\u{c} \t\u{c}\r\n")) == "accepted"
+  expect complaint("#;\u{b} \n") == line_end_complaint(1, 3, "U+000B")
+  expect complaint("#;\u{c}\u{b}") == line_end_complaint(1, 3, "U+000C")
+}
+
+test "a comment may share bytes with a line break" {
+  expect complaint("#; Å … ¨ © \u{2027} \u{202a} \u{3028}") == "accepted"
+  expect complaint(['#', ';', 0x85, 0xa8, 0xc2, 0xe2, 0x80]) == "accepted"
+}
+
+test "outside a comment, another line break is a wrong character" {
+  other_end = each("\u{b}", "\u{c}", "\u{85}", "\u{2028}", "\u{2029}")
+  expect complaint("#{other_end}# ; a note") == "line 1, column 2: expected # or ."
 }
 
 test "damaged input is read or refused, and never panics or hangs" (position: u16, new_byte: u8?) {
