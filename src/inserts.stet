@@ -265,6 +265,9 @@ pub fn add(edit mold: Mold, axis: Axis, limit: Limit?, min_size: MinSize) {
   claim if limit is some(most) { mold.pulls.size <= old mold.pulls.size + most }
   claim if limit is none and min_size == 1 { is_finished(mold, axis) }
 
+  // If no insert is wanted, none is looked for or tried, even on a copy of the mold.
+  claim if limit == 0 { in_sight never called and Mold.try_pull never called }
+
   if limit is some(most) {
     pull_largest(edit mold, axis, most, min_size)
   } else if min_size > 1 {
