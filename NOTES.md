@@ -24,6 +24,8 @@
 10. No plan has an insert with fewer cubes than I asked for.
 11. Without `--min-insert-size`, or with 1, every report is exactly as it was before that option.
 12. A drawing never gets a plan if a line break hides text in a comment.
+13. With `--max-inserts 0`, the time depends on the size of the drawing and its report, however
+    tangled the part is.
 
 Both `--max-inserts` and a `--min-insert-size` above 1 limit the inserts.
 

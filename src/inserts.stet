@@ -268,6 +268,7 @@ pub fn add(edit mold: Mold, axis: Axis, limit: Limit?, min_size: MinSize) {
   // If no insert is wanted, none is looked for or tried, even on a copy of the mold.
   claim if limit == 0 { in_sight never called and Mold.try_pull never called }
 
+  if limit == 0 { return }
   if limit is some(most) {
     pull_largest(edit mold, axis, most, min_size)
   } else if min_size > 1 {

@@ -5,6 +5,7 @@ import ./samples
 const die: Str = embed "../examples/die.txt"
 const die_report: Str = embed "../test/die.out"
 const sealed_report: Str = embed "../test/sealed.out"
+const filled_rail_report: Str = embed "../test/rail.out"
 const pitted_die: Str = embed "../examples/pitted-die.txt"
 const four_cores_report: Str = embed "../test/cores/four.out"
 const two_cores_report: Str = embed "../test/cores/two.out"
@@ -13,6 +14,7 @@ const short_cores_report: Str = embed "../test/cores/short.out"
 const fewest_cores_report: Str = embed "../test/cores/fewest.out"
 const refused_cores_report: Str = embed "../test/cores/refused.out"
 const mixed_cores_report: Str = embed "../test/cores/mixed.out"
+const cored_rail_report: Str = embed "../test/cores/rail.out"
 const one_filled_report: Str = embed "../test/min-size/one-filled.out"
 const none_filled_report: Str = embed "../test/min-size/none-filled.out"
 const turned_report: Str = embed "../test/min-size/turned.out"
@@ -110,6 +112,12 @@ test "four cores free the pits in a die's sides" with scenarios {
 
 test "a limit on inserts doesn't count cores" with scenarios {
   expect_report("--cores 2 --max-inserts 0", pitted_die, two_cores_report)
+}
+
+test "a hollow rail is filled if it may have no inserts, unless it has cores" with scenarios {
+  (options, expected) =
+    each(("--max-inserts 0", filled_rail_report), ("--cores 4 --axis x", cored_rail_report))
+  expect_report(options, samples.rail(2), expected)
 }
 
 test "allowing no cores is the same as not asking for any" with scenarios {

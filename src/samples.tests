@@ -16,6 +16,18 @@ pub const cross_drilled =
 // A block with pits of three cubes in its front, two in its back and one in its right side.
 pub const three_pits = "#####\n#####\n#####\n\n#..##\n####.\n#...#\n\n#####\n#####\n#####\n"
 
+// A hollow rail, whose pattern is five cubes long.
+pub fn rail(repeats: Size) -> Text {
+  layers = [
+    "##### ##### ##### #####",
+    "##### ..... ##### #####",
+    "..#.. ..... ...#. #####",
+    "##### ..... ..... #####",
+    "..... #.##. ##.## #####",
+  ]
+  layers.map(layer => layer.words().map(row => row.repeat(repeats)).join("\n")).join("\n\n")
+}
+
 pub type Width = Int where 1 <= it <= 7
 pub type Tenths = Int where 1 <= it <= 9
 
