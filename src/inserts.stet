@@ -7,7 +7,7 @@ part proofs/inserts
 import ./drawing { has_way_out }
 import ./grid { Grid }
 import ./mold { Mold, only_pieces_ahead }
-import ./solids { is_cut_off, is_one_solid }
+import ./solids { Splitter, is_cut_off, is_one_solid }
 import ./space { Axis, Bounds, Direction, Point, has_no_repeats, is_ahead, share_a_face }
 
 // The most inserts that a mold may have.
@@ -116,7 +116,7 @@ fn candidates(mold: Mold, axis: Axis, reach: Reach) -> List<Insert> {
   claim if result.is_empty() { is_finished(mold, axis) }
   claim every insert in result { is_candidate(insert, mold, axis, reach) }
 
-  var found = List<Insert>()
+  var found = List<Insert>(), splitter = Splitter(mold.owners.bounds)
   for tried, side in Direction.all {
     invariant every insert in found { is_candidate(insert, mold, axis, reach) }
     invariant every earlier in Direction.all[..tried] {
@@ -125,7 +125,7 @@ fn candidates(mold: Mold, axis: Axis, reach: Reach) -> List<Insert> {
 
     if side == axis.plus or side == axis.minus { continue }
     seen = in_sight(mold, side, reach)
-    for cubes in take solids.split(mold.owners.bounds, seen) {
+    for cubes in take splitter.split(seen) {
       prove if reach is :first_gap { mold.is_free(cubes, side) } by {
         a_whole_solid_is_free(mold, seen, cubes, side)
       }

@@ -1,6 +1,6 @@
 // Groups a mold's filling into lumps, and finds which of them are joined to the part.
 import ./mold { Mold }
-import ./solids { is_cut_off, is_one_solid }
+import ./solids { Splitter, is_cut_off, is_one_solid }
 import ./space { Direction, Point, share_a_face }
 
 pub data Lump { cubes: List<Point>, is_attached: Bool }
@@ -37,7 +37,8 @@ pub fn find(mold: Mold) -> List<Lump> {
   }
 
   to_fill = mold.cubes_to_fill()
-  split = solids.split(mold.owners.bounds, to_fill)
+  var splitter = Splitter(mold.owners.bounds)
+  split = splitter.split(to_fill)
   spec all = split
   var lumps = List<Lump>()
   for at, cubes in take split {

@@ -22,8 +22,16 @@ pub spec fn is_one_solid(cubes: [Point]) -> Bool {
   }
 }
 
+// Keeps one grid for many splits, so that splitting a few cubes doesn't cost the whole box.
+pub type Splitter { is_waiting: Grid<Bool> }
+  claim every cube: Point { not is_marked(@is_waiting, cube) }
+
+pub fn Splitter.new(bounds: Bounds) -> Splitter {
+  Splitter { is_waiting: Grid.filled(bounds, false) }
+}
+
 // Splits cubes into the solids that they form. Only cubes that share a face are joined.
-pub fn split(bounds: Bounds, cubes: [Point]) -> List<List<Point>> {
+pub fn Splitter.split(edit self, cubes: [Point]) -> List<List<Point>> {
   claim every solid in result { is_one_solid(solid) and is_cut_off(solid, cubes) }
   claim every solid in result {
     every cube in solid { cubes.has(cube) }
@@ -36,28 +44,28 @@ pub fn split(bounds: Bounds, cubes: [Point]) -> List<List<Point>> {
     result.flat_map(solid => solid).count_of(cube) == Int(cubes.has(cube))
   }
 
-  var is_waiting = Grid.filled(bounds, false), solids = List<List<Point>>()
-  is_waiting.set_all(cubes, true)
+  var solids = List<List<Point>>()
+  @is_waiting.set_all(cubes, true)
   for at, seed in cubes {
     invariant every cube: Point {
-      solids.flat_map(solid => solid).count_of(cube) + Int(is_marked(is_waiting, cube))
+      solids.flat_map(solid => solid).count_of(cube) + Int(is_marked(@is_waiting, cube))
         == Int(cubes.has(cube))
     }
 
     invariant every cube: Point {
-      if is_marked(is_waiting, cube) { cubes.has(cube) }
+      if is_marked(@is_waiting, cube) { cubes.has(cube) }
     }
 
-    invariant every cube in cubes[..at] { not is_marked(is_waiting, cube) }
+    invariant every cube in cubes[..at] { not is_marked(@is_waiting, cube) }
     invariant every a in cubes {
       every b in cubes {
-        if share_a_face(a, b) { is_marked(is_waiting, a) == is_marked(is_waiting, b) }
+        if share_a_face(a, b) { is_marked(@is_waiting, a) == is_marked(@is_waiting, b) }
       }
     }
 
     invariant every solid in solids { is_one_solid(solid) and is_cut_off(solid, cubes) }
 
-    if is_waiting.at(seed) { solids.push(take_solid(edit is_waiting, seed)) }
+    if @is_waiting.at(seed) { solids.push(take_solid(edit @is_waiting, seed)) }
   }
 
   solids
@@ -138,7 +146,8 @@ fn take_solid(edit is_waiting: Grid<Bool>, seed: Point) -> List<Point> {
 test "a shared face joins two cubes, and a shared edge doesn't" {
   cubes =
     [(0, 0, 0), (1, 1, 0), (0, 0, 1), (2, 1, 0), (2, 2, 0)].map(((x, y, z)) => Point { x, y, z })
-  expect split(Bounds { x: 3, y: 3, z: 2 }, cubes).map(solid => solid.size) == [2, 3]
+  var splitter = Splitter(Bounds { x: 3, y: 3, z: 2 })
+  expect splitter.split(cubes).map(solid => solid.size) == [2, 3]
 }
 
 test "cubes hold together only if there are some, and faces join them all" {
