@@ -1,7 +1,8 @@
 // Frees trapped cubes with inserts, which slide off sideways once the halves are gone.
 //
 // The search is greedy, and takes large inserts first so that it needs few. It frees every cube
-// that can be freed, but not always with the fewest inserts.
+// that can be freed, but not always with the fewest inserts. It works in rounds, each of which
+// looks at the whole box. If those make too little headway, it clears a whole side at once.
 part proofs/inserts
 
 import ./drawing { has_way_out }
@@ -9,6 +10,13 @@ import ./grid { Grid }
 import ./mold { Mold, only_pieces_ahead }
 import ./solids { Splitter, is_cut_off, is_one_solid }
 import ./space { Axis, Bounds, Direction, Point, has_no_repeats, is_ahead, share_a_face }
+import ./tangles
+
+// A round is slow if the inserts that it leaves blocked have this many times the cubes that it
+// frees. Rounds need fewer inserts on most parts, so a few slow ones are put up with. With lower
+// numbers here, some random parts get more inserts.
+const slow_ratio = 64
+const max_slow_rounds = 8
 
 // The most inserts that a mold may have.
 pub type Limit = Int where it >= 0, "can't be negative"
@@ -27,6 +35,10 @@ data Insert { side: Direction, cubes: List<Point> }
 fn Insert.depth(self, bounds: Bounds) -> Int {
   @cubes.map(cube => bounds.room_ahead(cube, @side)).min() else panic("an insert has cubes")
 }
+
+fn cube_count(inserts: [Insert]) -> Int { inserts.sum(insert => insert.cubes.size) }
+
+data Round { pulled: List<Insert>, still_blocked: List<Insert> }
 
 pub spec fn is_sideways(side: Direction, axis: Axis) -> Bool {
   side != axis.plus and side != axis.minus
@@ -138,13 +150,14 @@ fn candidates(mold: Mold, axis: Axis, reach: Reach) -> List<Insert> {
   found
 }
 
-// Pulls each candidate that can slide and that overlaps no larger one, and returns those.
+// Pulls each candidate that can slide and that overlaps no larger one.
 // A large one that has to wait still reserves its cubes, or small ones would nibble it to bits.
-fn pull_round(edit mold: Mold, axis: Axis, reach: Reach) -> List<Insert> {
+fn pull_round(edit mold: Mold, axis: Axis, reach: Reach) -> Round {
   // Nothing blocks or contests the first of the :first_gap candidates.
-  claim if reach is :first_gap and result.is_empty() { is_finished(mold, axis) }
+  claim if reach is :first_gap and result.pulled.is_empty() { is_finished(mold, axis) }
   claim only_adds_inserts(old mold, mold, axis)
-  claim every insert in result { is_well_formed(insert, axis) }
+  claim every insert in result.pulled { is_well_formed(insert, axis) }
+  claim every insert in result.still_blocked { is_well_formed(insert, axis) }
 
   var is_reserved = Grid.filled(mold.owners.bounds, false), pulled = List<Insert>()
   var blocked = List<Insert>()
@@ -170,8 +183,34 @@ fn pull_round(edit mold: Mold, axis: Axis, reach: Reach) -> List<Insert> {
 
   // Taken from the outside in, a whole row of them leaves now, and doesn't need a round for each.
   blocked.sort_by_int(insert => insert.depth(mold.owners.bounds))
+  var still_blocked = List<Insert>()
   for insert in take blocked {
-    if mold.try_pull(insert.cubes, insert.side) { pulled.push(insert) }
+    if mold.try_pull(insert.cubes, insert.side) {
+      pulled.push(insert)
+    } else {
+      still_blocked.push(insert)
+    }
+  }
+
+  Round { pulled, still_blocked }
+}
+
+// Pulls all that's in sight from one side, and cuts the solids that block one another.
+fn clear_side(edit mold: Mold, side: Direction, axis: ProofOnly<Axis>) -> List<Insert> {
+  proved require is_sideways(side, axis)
+  claim only_adds_inserts(old mold, mold, axis)
+  claim every insert in result { is_well_formed(insert, axis) }
+
+  var splitter = Splitter(mold.owners.bounds), pulled = List<Insert>()
+  var batches: List<List<Point>> = [in_sight(mold, side, :up_to_the_part)]  // The last goes next.
+  while batches.pop() is some(batch) {
+    split = splitter.split(batch)
+    if split.size > 1 {
+      batches.append(tangles.batches(mold.owners.bounds, split, side).reversed())
+    } else if split.first() is some(cubes) {
+      if not mold.try_pull(cubes, side) { panic("nothing was in this batch's way") }
+      pulled.push(Insert { side, cubes })
+    }
   }
 
   pulled
@@ -181,13 +220,20 @@ fn pull_all(edit mold: Mold, axis: Axis) -> List<Insert> {
   claim is_finished(mold, axis) and only_adds_inserts(old mold, mold, axis)
   claim every insert in result { is_well_formed(insert, axis) }
 
-  var all = List<Insert>()
+  var all = List<Insert>(), slow_rounds = 0
   loop {
-    var pulled = pull_round(edit mold, axis, :up_to_the_part)
+    round = pull_round(edit mold, axis, :up_to_the_part)
+    var pulled = take round.pulled
+    if slow_rounds >= max_slow_rounds
+        and round.still_blocked.max_by(insert => insert.cubes.size) is some(largest) {
+      // A side that's been cleared has no more candidates, so this happens at most four times.
+      pulled.append(clear_side(edit mold, largest.side, proof_only(axis)))
+    }
 
     // If the candidates that are left block each other, they have to be cut smaller.
-    if pulled.is_empty() { pulled = pull_round(edit mold, axis, :first_gap) }
+    if pulled.is_empty() { pulled = pull_round(edit mold, axis, :first_gap).pulled }
     if pulled.is_empty() { return all }
+    if cube_count(round.still_blocked) > slow_ratio * cube_count(pulled) { slow_rounds += 1 }
     all.append(pulled)
   }
 }

@@ -255,6 +255,11 @@ test "a larger part's plans are sound, with a limit and without" (carving: Carvi
   expect_sound_plans(carving.part(), axis, max_cores: 0)
 }
 
+test "the plans are sound for a pipe so long that a side is cleared" {
+  set_time_limit(120s)
+  expect_sound_plans(samples.tangled_pipe(), :z, max_cores: 0)
+}
+
 test "with the same filling and inserts, fewer cores win over fewer trapped cubes" {
   found = survey(drawing.parse(samples.cross_drilled), [:z, :y, :x], max_cores: 4)
   expect found.tried.map(plan => (plan.insert_count(), plan.core_count, plan.trapped_cubes))

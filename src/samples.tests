@@ -1,7 +1,7 @@
 // Parts and plain definitions that several modules' tests share.
 import random
 import ./drawing { Part }
-import ./space { Bounds, Direction, Point }
+import ./space { Axis, Bounds, Direction, Point }
 
 // Open at the top.
 pub const cup = "###\n###\n###\n\n###\n#.#\n###\n"
@@ -68,6 +68,35 @@ pub fn Carving.part(self) -> Part {
 
   part
 }
+
+pub type PipeWidth = Int where 4 <= it <= 6
+pub type HolePercent = Int where 3 <= it <= 30
+
+// A square pipe that's open at both ends, with holes scattered over its wall.
+pub data Pipe { along: Axis, width: PipeWidth, holes: HolePercent, seed: u32 }
+
+pub fn Pipe.part(self, length: Int) -> Part {
+  width = Int(@width)
+  (x, y, z) = match @along {
+    :x => (length, width, width)
+    :y => (width, length, width)
+    :z => (width, width, length)
+  }
+
+  var part = drawing.parse((("#".repeat(x) + "\n").repeat(y) + "\n").repeat(z))
+  var rng = random.new(@seed)
+  across = Direction.all.filter(way => way != @along.plus and way != @along.minus)
+  bounds = part.bounds
+  for cube in bounds.cubes() {
+    is_bore = across.all(way => bounds.room_ahead(cube, way) > 1)
+    if is_bore or rng.below(100) < @holes { part.set(cube, false) }
+  }
+
+  part
+}
+
+// If the mold opens along z, rounds are too slow for this one, and a side is cleared.
+pub fn tangled_pipe() -> Part { Pipe { along: :x, width: 6, holes: 10, seed: 1 }.part(600) }
 
 // Whether a cube could leave the box in this direction, if only the part were there.
 pub fn sees_out(part: Part, cube: Point, direction: Direction) -> Bool {
