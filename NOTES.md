@@ -1,13 +1,5 @@
 # Notes
 
-## Open questions
-
-- **Should a large insert be filled when it's behind one that's too small?** `--min-insert-size` is
-  to leave out the small inserts and keep the rest. But the filling of a small one may be in a large
-  one's way, and keeping that would break rule 1. So it's filled too, as is any that it blocks in
-  turn, and one tiny insert can cost a lot of filling. Pulling the large one another way, cutting it
-  differently or joining the two might save some, but those would be new inserts, so none is tried.
-
 ## Rules that must always hold
 
 1. Every mold piece slides out in the stated order, without passing through the part, the filling
@@ -22,7 +14,7 @@
    other piece, the other cores included, is still in place.
 9. Unless I limit the inserts, cores never change which cubes I'm told to fill.
 10. No plan has an insert with fewer cubes than I asked for.
-11. Without `--min-insert-size`, or with 1, every report is exactly as it was before that option.
+11. `--min-insert-size 1` gives the same report as no size.
 12. A drawing never gets a plan if a line break hides text in a comment.
 13. With `--max-inserts 0`, the time depends on the size of the drawing and its report, however
     tangled the part is.
@@ -51,7 +43,8 @@ Both `--max-inserts` and a `--min-insert-size` above 1 limit the inserts.
 - A part in several bodies gets one mold and no warning, even where the filling joins them.
 - Filling that isn't joined to the part, even through other filling, is listed with a warning.
 - There's no limit on inserts by default. Every direction then needs the same filling.
-- On a tangled part, fewer inserts matter more than speed.
+- On a tangled part, fewer inserts matter more than speed. Inserts are cut or ordered for the sake
+  of speed only where they block one another, and only once the search has slowed to a crawl.
 - Under `--max-inserts`, a plan keeps inserts of the unlimited plan with the same cores, each time
   the largest that can slide. Of two that are as large, it keeps the one that's earlier there.
 - `--max-inserts` doesn't look ahead, so it may fill a large insert that's behind a small one.

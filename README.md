@@ -86,9 +86,20 @@ that slide off sideways after both halves. A map of each layer follows, in which
 The search for inserts is greedy, so a mold with fewer may exist, or under `--max-inserts`, one
 with less filling.
 
+## How long it takes
+
 A million cubes usually take a second or two, and cores add about another. Where many inserts block
-one another, the time grows faster than the part. A cloud of specks or nested rings take about ten
-seconds, and a very long, wide pipe with scattered holes can take far longer.
+one another, as in a long pipe with scattered holes, they take two to five seconds, and twice the
+length takes about twice as long. These kinds of part are still slow, and nothing is printed
+meanwhile:
+
+- A large cloud of specks. With 1% of 200 x 200 x 200 solid, it takes about half a minute.
+- Hundreds of channels that cross, and all differ in length, as between two triangular plates that
+  are joined by a grid of posts. A million cubes take about 15 seconds, and twice the width takes
+  about ten times as long.
+
+`--max-inserts 0` looks for no inserts, so its time depends only on the size of the drawing and the
+report. Those specks then take about three seconds.
 
 ## Filling in place of tiny inserts
 
@@ -194,6 +205,7 @@ Proved, of every plan:
 - No plan has more inserts than `--max-inserts` allows, or an insert with fewer cubes than
   `--min-insert-size` asks for. With either limit, which inserts are kept is only tested, and so is
   how much extra is filled.
+- With `--max-inserts 0`, the search for inserts is never run. How long a run takes is only tested.
 
 Proved, of the choice and the report:
 
@@ -221,6 +233,9 @@ Only tested, on examples and on random parts:
   or as `--max-inserts` picks them, and leaves the cores and halves alone. These are compared with a
   plain model.
 - That `--min-insert-size 1` changes nothing.
+- That the shortcut for inserts that block one another adds no inserts to long pipes or a long rail,
+  and leaves the plans of small parts alone. These are compared with the search without it.
 - That a run finishes without crashing. Plans are tested on random parts of up to 24 cubes on a
-  side, the reader and the report on up to 7, and the built program on two parts of a million cubes
-  and three that are 360,000 long.
+  side and pipes of up to 2,000 long, and the reader and the report on up to 7. The built program is
+  timed on blocks, perforated pipes and rails of about a million cubes, three parts that are 360,000
+  long, and specks in a space of eight million.
