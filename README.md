@@ -89,13 +89,13 @@ with less filling.
 ## How long it takes
 
 A million cubes usually take a second or two, and cores add about another. Where many inserts block
-one another, as in a long pipe with scattered holes, they take two to five seconds, and twice the
-length takes about twice as long. These kinds of part are still slow, and nothing is printed
-meanwhile:
+one another, as in a long pipe with scattered holes or a bore that a core's pins have cut up, they
+take two to five seconds, and twice the length takes about twice as long. These kinds of part are
+still slow, and nothing is printed meanwhile:
 
 - A large cloud of specks. With 1% of 200 x 200 x 200 solid, it takes about half a minute.
 - Hundreds of channels that cross, and all differ in length, as between two triangular plates that
-  are joined by a grid of posts. A million cubes take about 15 seconds, and twice the width takes
+  are joined by a grid of posts. A million cubes take about ten seconds, and twice the width takes
   about ten times as long.
 
 `--max-inserts 0` looks for no inserts, so its time depends only on the size of the drawing and the
