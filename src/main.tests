@@ -3,33 +3,38 @@ import server/scenarios { CommandResult, run_command, start_command }
 import ./samples
 
 const die: Str = embed "../examples/die.txt"
-const die_report: Str = embed "../test/die.out"
-const sealed_report: Str = embed "../test/sealed.out"
-const filled_rail_report: Str = embed "../test/rail.out"
 const pitted_die: Str = embed "../examples/pitted-die.txt"
-const four_cores_report: Str = embed "../test/cores/four.out"
-const two_cores_report: Str = embed "../test/cores/two.out"
-const crossing_cores_report: Str = embed "../test/cores/crossing.out"
-const short_cores_report: Str = embed "../test/cores/short.out"
-const fewest_cores_report: Str = embed "../test/cores/fewest.out"
-const refused_cores_report: Str = embed "../test/cores/refused.out"
-const mixed_cores_report: Str = embed "../test/cores/mixed.out"
-const cored_rail_report: Str = embed "../test/cores/rail.out"
-const one_filled_report: Str = embed "../test/min-size/one-filled.out"
-const none_filled_report: Str = embed "../test/min-size/none-filled.out"
-const turned_report: Str = embed "../test/min-size/turned.out"
-const all_filled_report: Str = embed "../test/min-size/all-filled.out"
-const spare_limit_report: Str = embed "../test/min-size/spare-limit.out"
-const tight_limit_report: Str = embed "../test/min-size/tight-limit.out"
-const small_cores_report: Str = embed "../test/min-size/cores.out"
+const reports = embed "../test/reports/"
+
+fn saved_report(name: Str) -> Text {
+  (_, bytes) = reports.first_where(file => file.0 == name) else panic("no such report is saved")
+  bytes.utf8_lossy()
+}
 
 fn with_tool(scene: fn()) {
   scenarios.run(main, autostart: false, files: [("die", die)], scene)
 }
 
+fn expect_report(options: Str, input: Str, name: Str) {
+  with_tool(() => {
+    expect run_command(options, input: input) == CommandResult { stdout: saved_report(name) }
+  })
+}
+
+// Tries these values of an option, and then some that no option takes, and no value at all.
+fn expect_refused_by_name(option: Str, values: [Str]) {
+  with_tool(() => {
+    for wrong in values + ["-1", "two", "1.5", "99999999999999999999", ""] {
+      refused = run_command("die {option} {wrong}")
+      expect refused.exit_code == 2 and refused.stdout == ""
+      expect refused.stderr.lines()[0].contains(option)
+    }
+  })
+}
+
 test "the part comes from a file or from standard input" with scenarios {
   with_tool(() => {
-    expected = CommandResult { stdout: die_report }
+    expected = CommandResult { stdout: saved_report("die.out") }
     expect run_command("die") == expected
     expect run_command("", input: die) == expected
     expect run_command("-", input: die) == expected
@@ -81,7 +86,7 @@ test "a drawing with a line break in a comment gets no plan" with scenarios {
 
 test "a comment may have any other text, and form feeds around it" with scenarios {
   input = "; Å box… 3 × 3\u{c}\n{samples.cup}\n\u{c}; lid\u{c} \r\n###\n###\n### ; end\n"
-  expect_report("", input, sealed_report)
+  expect_report("", input, "sealed.out")
 }
 
 test "the options narrow the plans that are tried" with scenarios {
@@ -93,74 +98,70 @@ test "the options narrow the plans that are tried" with scenarios {
       "y                3              3        1        2  needs filling",
       "",
     ]
-    for wrong in ["--axis w", "--max-inserts -1", "--max-inserts 99999999999999999999"] {
-      refused = run_command("die {wrong}")
-      expect refused.exit_code == 2 and refused.stdout == ""
-    }
   })
 }
 
-fn expect_report(options: Str, input: Str, stdout: Str) {
-  with_tool(() => {
-    expect run_command(options, input: input) == CommandResult { stdout }
-  })
+test "an axis that isn't x, y or z is refused by name" with scenarios {
+  expect_refused_by_name("--axis", ["w"])
+}
+
+test "a count of cores that isn't from 0 to 4 is refused by name" with scenarios {
+  expect_refused_by_name("--cores", ["5"])
+}
+
+test "a count of inserts that isn't from 0 to 2^63 - 1 is refused by name" with scenarios {
+  expect_refused_by_name("--max-inserts", ["9223372036854775808"])
+}
+
+test "a least size that isn't a whole number from 1 is refused by name" with scenarios {
+  expect_refused_by_name("--min-insert-size", ["0"])
 }
 
 test "four cores free the pits in a die's sides" with scenarios {
-  expect_report("--cores 4", pitted_die, four_cores_report)
+  expect_report("--cores 4", pitted_die, "cores/four.out")
 }
 
 test "a limit on inserts doesn't count cores" with scenarios {
-  expect_report("--cores 2 --max-inserts 0", pitted_die, two_cores_report)
+  expect_report("--cores 2 --max-inserts 0", pitted_die, "cores/two.out")
 }
 
 test "a hollow rail is filled if it may have no inserts, unless it has cores" with scenarios {
   (options, expected) =
-    each(("--max-inserts 0", filled_rail_report), ("--cores 4 --axis x", cored_rail_report))
+    each(("--max-inserts 0", "rail.out"), ("--cores 4 --axis x", "cores/rail.out"))
   expect_report(options, samples.rail(2), expected)
 }
 
 test "allowing no cores is the same as not asking for any" with scenarios {
-  expect_report("--cores 0", die, die_report)
-}
-
-test "a count of cores that isn't from 0 to 4 is refused by name" with scenarios {
-  with_tool(() => {
-    for wrong in ["5", "-1", "two", "1.5", "99999999999999999999", ""] {
-      refused = run_command("--cores {wrong}", input: "#\n")
-      expect refused.exit_code == 2 and refused.stdout == ""
-      expect refused.stderr.lines()[0].contains("--cores")
-    }
-  })
+  expect_report("--cores 0", die, "die.out")
 }
 
 test "a pin stops at an earlier core" with scenarios {
   input = "###\n#.#\n###\n\n#.#\n...\n#.#\n\n###\n#.#\n###\n"
-  expect_report("--cores 4", input, crossing_cores_report)
+  expect_report("--cores 4", input, "cores/crossing.out")
 }
 
 test "pins that would cut a half stop short" with scenarios {
-  expect_report("--cores 4 --axis z", samples.cross_drilled, short_cores_report)
+  expect_report("--cores 4 --axis z", samples.cross_drilled, "cores/short.out")
 }
 
 test "the direction with fewer cores is the best" with scenarios {
-  expect_report("--cores 4", samples.cross_drilled, fewest_cores_report)
+  expect_report("--cores 4", samples.cross_drilled, "cores/fewest.out")
 }
 
 test "a side gets no core if short pins would cut a half too" with scenarios {
   input = "###\n##.\n###\n\n###\n#..\n###\n\n###\n##.\n###\n\n###\n#..\n###\n\n###\n##.\n###\n"
-  expect_report("--cores 4 --axis z", input, refused_cores_report)
+  expect_report("--cores 4 --axis z", input, "cores/refused.out")
 }
 
 test "what the cores leave gets inserts and filling" with scenarios {
   input = "#####\n#####\n#####\n\n#####\n#.##.\n##.##\n\n#####\n###.#\n#####\n"
-  expect_report("--cores 1", input, mixed_cores_report)
+  expect_report("--cores 1", input, "cores/mixed.out")
 }
 
 test "an insert that's too small is listed and shown as filling" with scenarios {
   scenarios.run(main, autostart: false, files: [("block.txt", samples.three_pits)], () => {
     expect run_command("block.txt --min-insert-size 2 --axis z")
-      == CommandResult { stdout: one_filled_report }
+      == CommandResult { stdout: saved_report("min-size/one-filled.out") }
   })
 }
 
@@ -168,39 +169,29 @@ test "a least size of 1 is the same as not asking for one" with scenarios {
   option = each("", "--min-insert-size 1")
   with_tool(() => {
     expect run_command(option, input: samples.three_pits)
-      == CommandResult { stdout: none_filled_report }
-    expect run_command("die {option}") == CommandResult { stdout: die_report }
+      == CommandResult { stdout: saved_report("min-size/none-filled.out") }
+    expect run_command("die {option}") == CommandResult { stdout: saved_report("die.out") }
   })
 }
 
 test "a direction with no small insert becomes the best" with scenarios {
-  expect_report("--min-insert-size 2", samples.three_pits, turned_report)
+  expect_report("--min-insert-size 2", samples.three_pits, "min-size/turned.out")
 }
 
 test "if every direction has small inserts, the least filling wins" with scenarios {
-  expect_report("--min-insert-size 3", samples.three_pits, all_filled_report)
+  expect_report("--min-insert-size 3", samples.three_pits, "min-size/all-filled.out")
 }
 
 test "a limit with room to spare takes no small insert" with scenarios {
   options = "--min-insert-size 3 --max-inserts 2 --axis z"
-  expect_report(options, samples.three_pits, spare_limit_report)
+  expect_report(options, samples.three_pits, "min-size/spare-limit.out")
 }
 
 test "a limit still leaves out an insert that's large enough" with scenarios {
   options = "--min-insert-size 2 --max-inserts 1 --axis x"
-  expect_report(options, samples.three_pits, tight_limit_report)
+  expect_report(options, samples.three_pits, "min-size/tight-limit.out")
 }
 
 test "a core may be smaller than the least insert" with scenarios {
-  expect_report("--min-insert-size 5 --cores 2 --axis z", samples.three_pits, small_cores_report)
-}
-
-test "a least size that isn't a whole number from 1 is refused by name" with scenarios {
-  with_tool(() => {
-    for wrong in ["0", "-1", "two", "1.5", "99999999999999999999", ""] {
-      refused = run_command("--min-insert-size {wrong}", input: samples.three_pits)
-      expect refused.exit_code == 2 and refused.stdout == ""
-      expect refused.stderr.lines()[0].contains("--min-insert-size")
-    }
-  })
+  expect_report("--min-insert-size 5 --cores 2 --axis z", samples.three_pits, "min-size/cores.out")
 }
