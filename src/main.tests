@@ -58,6 +58,17 @@ test "input that can't be used exits with 2" with scenarios {
   })
 }
 
+test "a drawing with uneven rows or layers gets no plan" with scenarios {
+  (input, message) = each(
+    ("##\n\n###\n", "line 3: this row is 3 wide, but the first row is 2 wide"),
+    ("#\n#\n\n#\n", "line 4: this layer has 1 row, but the first layer has 2"),
+  )
+  with_tool(() => {
+    expect run_command("", input: input)
+      == CommandResult { exit_code: 2, stderr: "mold-check: {message}\n" }
+  })
+}
+
 test "layers with only a comment line between them get no plan" with scenarios {
   with_tool(() => {
     sealed = "; layer 1\n###\n###\n###\n; layer 2\n###\n#.#\n###\n; layer 3\n###\n###\n###\n"
@@ -87,6 +98,14 @@ test "a drawing with a line break in a comment gets no plan" with scenarios {
 test "a comment may have any other text, and form feeds around it" with scenarios {
   input = "; Å box… 3 × 3\u{c}\n{samples.cup}\n\u{c}; lid\u{c} \r\n###\n###\n### ; end\n"
   expect_report("", input, "sealed.out")
+}
+
+test "a part in two bodies gets one mold and no warning" with scenarios {
+  expect_report("-", "\u{feff}#.\n.#", "two-bodies.out")
+}
+
+test "the insert after Z is AA" with scenarios {
+  expect_report("--axis z", samples.shelves, "shelves.out")
 }
 
 test "the options narrow the plans that are tried" with scenarios {
@@ -158,11 +177,38 @@ test "what the cores leave gets inserts and filling" with scenarios {
   expect_report("--cores 1", input, "cores/mixed.out")
 }
 
+test "a bent wire's filling is in mid-air, and the report says so" with scenarios {
+  wire = samples.from_layers([
+    "..... ..#.. ..#.. ..... .....",
+    "..#.. ..#.. ..... ..... .....",
+    ".##.. ##... #...# ##... .###.",
+    "..... ..... ...## ...#. ...#.",
+    "..... ..... ..##. ..... .....",
+  ])
+  expect_report("--cores 4 --max-inserts 0", wire, "cores/wire.out")
+}
+
+test "with cores and a limit on inserts, an empty margin can change the filling" with scenarios {
+  layers = [
+    "###. ..## #### ####",
+    "#.## #### ...# #.##",
+    "..#. .... #.#. .###",
+    ".... #.#. #### ###.",
+  ]
+  (margin, name) = each(("", "cores/no-margin.out"), ("..", "cores/margin.out"))
+  expect_report("--cores 4 --max-inserts 0", samples.from_layers(layers, margin: margin), name)
+}
+
 test "an insert that's too small is listed and shown as filling" with scenarios {
   scenarios.run(main, autostart: false, files: [("block.txt", samples.three_pits)], () => {
     expect run_command("block.txt --min-insert-size 2 --axis z")
       == CommandResult { stdout: saved_report("min-size/one-filled.out") }
   })
+}
+
+test "a whole bore is filled if it's behind an insert that's too small" with scenarios {
+  pipe = samples.pipe_under("#######.#")
+  expect_report("--axis z --min-insert-size 2", pipe, "min-size/shut-in.out")
 }
 
 test "a least size of 1 is the same as not asking for one" with scenarios {

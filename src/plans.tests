@@ -319,14 +319,6 @@ fn sizes_and_filling(text: Str, min_size: MinSize, limit: Limit? = none) -> (Lis
   (List.filled_by(plan.insert_count(), at => cubes_of(plan.mold, at + 2).size), plan.mold.filling())
 }
 
-// A pipe that's open to the right, with this row above its bore. Each stretch of roof traps an
-// insert, which has to wait for those to its right.
-fn pipe_under(roof: Str) -> Text {
-  wall = "#".repeat(roof.size + 1) + "\n"
-  bore = ".".repeat(roof.size)
-  [wall.repeat(3), "{wall}#{bore}\n{wall}", "{wall}#{roof}\n{wall}"].join("\n")
-}
-
 test "an insert below the least size is filled, and one of just that size is kept" {
   expect sizes_and_filling(samples.three_pits, min_size: 1) == ([3, 2, 1], 0)
   expect sizes_and_filling(samples.three_pits, min_size: 2) == ([3, 2], 1)
@@ -341,7 +333,7 @@ test "a limit is never spent on an insert that's too small" {
 }
 
 test "the inserts behind one that's too small are filled with it" {
-  pipe = pipe_under("####.###.#.##")
+  pipe = samples.pipe_under("####.###.#.##")
   limit: Limit? = each(none, 4)
   expect sizes_and_filling(pipe, 1, limit) == ([2, 1, 3, 4], 0)
   expect sizes_and_filling(pipe, 2, limit) == ([2], 8)

@@ -122,7 +122,7 @@ test "what's printed reads back as the chosen mold" (scatter: Scatter) {
 }
 
 test "the map stays in columns when the letters run out" {
-  shelves = plans.survey(drawing.parse("#\n\n.\n\n".repeat(27) + "#"), [:z])
+  shelves = plans.survey(drawing.parse(samples.shelves), [:z])
   expect_it_reads_back(shelves)
   expect write(shelves).contains("z=54\n  +  +  +\n  + AA  +\n  +  +  +\n")
 }

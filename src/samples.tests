@@ -16,6 +16,25 @@ pub const cross_drilled =
 // A block with pits of three cubes in its front, two in its back and one in its right side.
 pub const three_pits = "#####\n#####\n#####\n\n#..##\n####.\n#...#\n\n#####\n#####\n#####\n"
 
+// A stack of cubes with 27 gaps, which is one more than there are letters.
+pub const shelves = "#\n\n.\n\n".repeat(27) + "#\n"
+
+// Makes a drawing from layers that have spaces between their rows. Each row is repeated to the
+// right, and then ends with the margin.
+pub fn from_layers(layers: [Str], repeats: Size = 1, margin: Str = "") -> Text {
+  layers
+    .map(layer => layer.words().map(row => "{row.repeat(repeats)}{margin}\n").join(""))
+    .join("\n")
+}
+
+// A pipe that's open to the right, with this row above its bore. Each stretch of roof traps an
+// insert, which has to wait for those to its right.
+pub fn pipe_under(roof: Str) -> Text {
+  wall = "#".repeat(roof.size + 1) + "\n"
+  bore = ".".repeat(roof.size)
+  [wall.repeat(3), "{wall}#{bore}\n{wall}", "{wall}#{roof}\n{wall}"].join("\n")
+}
+
 // A hollow rail, whose pattern is five cubes long.
 pub fn rail(repeats: Size) -> Text {
   layers = [
@@ -25,7 +44,7 @@ pub fn rail(repeats: Size) -> Text {
     "##### ..... ..... #####",
     "..... #.##. ##.## #####",
   ]
-  layers.map(layer => layer.words().map(row => row.repeat(repeats)).join("\n")).join("\n\n")
+  from_layers(layers, repeats)
 }
 
 pub type Width = Int where 1 <= it <= 7
