@@ -1,7 +1,7 @@
 // Examines each column along an axis, to find what the two halves can take and what's trapped.
 part proofs/columns
 
-import ./drawing { Part, has_way_out, is_walled }
+import ./parts { Part, has_way_out, is_walled }
 import ./solids { is_one_solid }
 import ./space { Axis, Point, share_a_column }
 

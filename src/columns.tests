@@ -1,3 +1,4 @@
+import ./drawing
 import ./samples { Scatter, sees_out }
 
 test "a cup traps nothing along its own axis" {

@@ -3,12 +3,11 @@
 part proofs/cores
 
 import ./columns { Division, share_of }
-import ./drawing { is_walled }
 import ./grid { Grid }
-import ./inserts { is_sideways }
 import ./mold { Mold }
+import ./parts { Part, is_walled }
 import ./solids { is_comb, is_one_solid }
-import ./space { Axis, Block, Bounds, Direction, Point, is_ahead, is_between }
+import ./space { Axis, Block, Bounds, Direction, Point, is_ahead, is_between, is_sideways }
 
 // The most cores that a mold may have.
 pub type Limit = Int where 0 <= it <= 4, "has to be from 0 to 4"

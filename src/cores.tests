@@ -1,7 +1,7 @@
 import ./drawing
 import ./samples
 
-fn trapped_in(part: drawing.Part) -> Grid<Bool> {
+fn trapped_in(part: Part) -> Grid<Bool> {
   var is_trapped = Grid.filled(part.bounds, false)
   is_trapped.set_all(columns.divide(part, :z).trapped, true)
   is_trapped

@@ -1,29 +1,11 @@
 // Reads a part that's drawn as layers of `#` and `.`.
 import ./grid { Grid }
-import ./space { Axis, Bounds, Direction, Point, is_ahead }
+import ./parts { Part, is_walled }
+import ./space { Bounds, Point }
 
 // The mold box reaches this far past the drawing on every side. So the drawing's first cube is at
 // (1, 1, 1), and a cube's place is its column, row and layer as a person would count them.
 const wall = 1
-
-// Says of each cube in the mold box whether it belongs to the part.
-pub type Part = Grid<Bool>
-
-// Whether the part keeps clear of all six sides of the box. That wall holds each half together.
-pub spec fn is_walled(part: Part) -> Bool {
-  (every axis: Axis { part.bounds.length(axis) >= 2 }) and every cube: Point {
-    every side: Direction {
-      if part.bounds.is_on_face(cube, side) { not part.at(cube) }
-    }
-  }
-}
-
-// Whether this is an empty cube that a straight pull would free, if only the part were there.
-pub spec fn has_way_out(part: Part, cube: Point, direction: Direction) -> Bool {
-  part.bounds.has(cube) and not part.at(cube) and every other: Point {
-    if part.bounds.has(other) and is_ahead(cube, other, direction) { not part.at(other) }
-  }
-}
 
 spec fn lines_of(text: [u8]) -> List<List<u8>> {
   (text.strip_prefix("\u{feff}") else text).parts('\n')

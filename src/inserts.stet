@@ -5,11 +5,13 @@
 // looks at the whole box. If those make too little headway, it clears a whole side at once.
 part proofs/inserts
 
-import ./drawing { has_way_out }
 import ./grid { Grid }
 import ./mold { Mold, only_pieces_ahead }
+import ./parts { has_way_out }
 import ./solids { Splitter, is_cut_off, is_one_solid }
-import ./space { Axis, Bounds, Direction, Point, has_no_repeats, is_ahead, share_a_face }
+import ./space {
+  Axis, Bounds, Direction, Point, has_no_repeats, is_ahead, is_sideways, share_a_face,
+}
 import ./tangles
 
 // A round is slow if the inserts that it leaves blocked have this many times the cubes that it
@@ -39,10 +41,6 @@ fn Insert.depth(self, bounds: Bounds) -> Int {
 fn cube_count(inserts: [Insert]) -> Int { inserts.sum(insert => insert.cubes.size) }
 
 data Round { pulled: List<Insert>, still_blocked: List<Insert> }
-
-pub spec fn is_sideways(side: Direction, axis: Axis) -> Bool {
-  side != axis.plus and side != axis.minus
-}
 
 // Whether the earlier pieces are as they were, and any new ones slide sideways.
 spec fn only_adds_inserts(before: Mold, after: Mold, axis: Axis) -> Bool {

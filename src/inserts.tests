@@ -1,4 +1,5 @@
-import ./drawing { Part }
+import ./drawing
+import ./parts { Part }
 import ./plans
 import ./samples { Carving, Pipe, Scatter, sees_out }
 

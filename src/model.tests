@@ -1,5 +1,5 @@
 // A slow, plain model of the rules for cores. It shares no code with the planner.
-import ./drawing { Part }
+import ./parts { Part }
 import ./samples { is_one_solid, sees_out }
 import ./space { Axis, Direction, Point }
 

@@ -3,8 +3,8 @@
 // each is one solid.
 part proofs/mold
 
-import ./drawing { Part }
 import ./grid { Grid }
+import ./parts { Part }
 import ./solids { is_one_solid }
 import ./space { Direction, Point, has_no_repeats, is_ahead }
 

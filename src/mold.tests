@@ -1,3 +1,5 @@
+import ./drawing
+
 // Cubes in the drawing's only row.
 fn at_columns(columns: [Int]) -> List<Point> { columns.map(x => Point { x, y: 1, z: 1 }) }
 

@@ -1,10 +1,10 @@
 // Makes a plan for each axis that the mold might open along, and chooses among them.
 import ./columns { Division, share_of }
 import ./cores
-import ./drawing { Part, has_way_out, is_walled }
-import ./inserts { Limit, MinSize, is_sideways }
+import ./inserts { Limit, MinSize }
 import ./mold { Mold, Owner, pieces_have_a_way_out }
-import ./space { Axis, Direction, Point }
+import ./parts { Part, has_way_out, is_walled }
+import ./space { Axis, Direction, Point, is_sideways }
 
 // A plan's mold has its cores first, then its halves, plus and then minus, and then its inserts.
 pub const half_count = 2

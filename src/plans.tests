@@ -1,3 +1,4 @@
+import ./drawing
 import ./model { Piece }
 import ./samples { Carving, Scatter, is_one_solid, sees_out }
 import ./space { Direction, Point }

@@ -1,6 +1,7 @@
 // Parts and plain definitions that several modules' tests share.
 import random
-import ./drawing { Part }
+import ./drawing
+import ./parts { Part }
 import ./space { Axis, Bounds, Direction, Point }
 
 // Open at the top.

@@ -15,6 +15,10 @@ pub table Direction | label: Str {
   down              | "-z"
 }
 
+pub spec fn is_sideways(side: Direction, axis: Axis) -> Bool {
+  side != axis.plus and side != axis.minus
+}
+
 // The place of a unit cube.
 pub data Point { x: Int, y: Int, z: Int }
 

@@ -123,7 +123,7 @@ proof fn pins_on_a_plate_make_a_core(
   solids.a_comb_is_one_solid(bounds, cubes, side, low, high)
 }
 
-proof fn nothing_in_a_wall_is_trapped(part: drawing.Part, axis: Axis, division: Division) {
+proof fn nothing_in_a_wall_is_trapped(part: Part, axis: Axis, division: Division) {
   require is_walled(part), division.is_of(part, axis)
   claim is_clear_of_walls(part.bounds, division.trapped)
 }

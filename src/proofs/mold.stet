@@ -62,7 +62,7 @@ proof fn followers_get_out(
 pub proof fn pieces_have_a_way_out(mold: Mold) {
   claim every cube: Point {
     if mold.owners.bounds.has(cube) and mold.owners.at(cube) is :piece(turn) {
-      drawing.has_way_out(mold.part, cube, mold.pulls[turn])
+      parts.has_way_out(mold.part, cube, mold.pulls[turn])
     }
   }
 }
