@@ -15,7 +15,7 @@ pub type Limit = Int where 0 <= it <= 4, "has to be from 0 to 4"
 // How far a core's pins go.
 type Reach =
   | deepest    // To the last trapped cube before the part or an earlier core.
-  | first_run  // To the end of the first unbroken run of trapped cubes.
+  | outer_run  // To the end of the outermost unbroken run of trapped cubes.
 
 data Core { side: Direction, cubes: List<Point>, trapped_cubes: Int }
 
@@ -78,7 +78,7 @@ fn pin_tip(
       if mold.owners.bounds.has(other) and is_ahead(cube, other, side) { mold.is_unclaimed(other) }
     }
 
-    if is_trapped.at(cube) { tip = cube } else if reach is :first_run and tip is not none { break }
+    if is_trapped.at(cube) { tip = cube } else if reach is :outer_run and tip is not none { break }
     cube = cube.moved(side, -1)
   }
 
@@ -163,7 +163,7 @@ fn offer_from(mold: Mold, division: Division, is_trapped: Grid<Bool>, side: Dire
   proved require has_room_for_a_core(mold, is_trapped, side)
   claim if result is some(offer) { offer.core.side == side and offer.is_sound(mold, division) }
 
-  for reach in [Reach.deepest, :first_run] {
+  for reach in [Reach.deepest, :outer_run] {
     core = try core_from(mold, is_trapped, side, reach)
     plus_half = rest_of(mold.owners.bounds, division.plus_half, core) else continue
     minus_half = rest_of(mold.owners.bounds, division.minus_half, core) else continue

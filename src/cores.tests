@@ -21,8 +21,8 @@ test "a side that reaches no trapped cube has no core" {
 test "a pin goes to the deepest trapped cube, or else to the end of the first run" {
   shelves = ".#.##.\n\n......\n\n.#.##."
   expect measure(shelves, :right, :deepest) == (6, 3)
-  expect measure(shelves, :right, :first_run) == (4, 2)
-  expect measure(shelves, :left, :first_run) == (3, 1)
+  expect measure(shelves, :right, :outer_run) == (4, 2)
+  expect measure(shelves, :left, :outer_run) == (3, 1)
 }
 
 test "a pin stops at the part" {

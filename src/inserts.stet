@@ -29,7 +29,7 @@ pub type MinSize = Int where it >= 1, "has to be 1 or more"
 // How much of a column an insert may take, looking in from one side.
 type Reach =
   | up_to_the_part  // All its trapped cubes. Such an insert may be behind another.
-  | first_gap       // Only the outermost run of them, so nothing can be in the way.
+  | outer_run       // Only the outermost run of them, so nothing can be in the way.
 
 data Insert { side: Direction, cubes: List<Point> }
 
@@ -68,7 +68,7 @@ spec fn is_finished(mold: Mold, axis: Axis) -> Bool {
 // The unclaimed cubes that the part doesn't hide from this side.
 fn in_sight(mold: Mold, side: Direction, reach: Reach) -> List<Point> {
   claim if result.is_empty() { is_spent(mold, side) }
-  claim if reach is :first_gap { can_file_out(mold, result, side) }
+  claim if reach is :outer_run { can_file_out(mold, result, side) }
 
   var seen = List<Point>()
   spec bounds = mold.owners.bounds
@@ -93,8 +93,8 @@ fn look_into_column(
   reach: Reach,
 ) {
   proved require mold.owners.bounds.is_on_face(start, side)
-  proved require if reach is :first_gap { can_file_out(mold, seen, side) }
-  claim if reach is :first_gap { can_file_out(mold, seen, side) }
+  proved require if reach is :outer_run { can_file_out(mold, seen, side) }
+  claim if reach is :outer_run { can_file_out(mold, seen, side) }
   claim seen.size >= old seen.size
   claim every each: Point {
     if seen.is_empty() and mold.is_unclaimed(each) and has_way_out(mold.part, each, side) {
@@ -107,14 +107,14 @@ fn look_into_column(
   while mold.owners.bounds.has(cube) {
     invariant cube == start or is_ahead(cube, start, side)
     invariant if seen.size == seen_before { only_pieces_ahead(mold.owners, cube, side) }
-    invariant if reach is :first_gap and seen.size > seen_before {
+    invariant if reach is :outer_run and seen.size > seen_before {
       follows(cube, seen[seen.size - 1], side)
     }
 
     match mold.owners.at(cube) {
       :part => break
       :filling => seen.push(cube)
-      :piece(_) => if reach is :first_gap and seen.size > seen_before { break }
+      :piece(_) => if reach is :outer_run and seen.size > seen_before { break }
     }
 
     cube = cube.moved(side, -1)
@@ -136,7 +136,7 @@ fn candidates(mold: Mold, axis: Axis, reach: Reach) -> List<Insert> {
     if side == axis.plus or side == axis.minus { continue }
     seen = in_sight(mold, side, reach)
     for cubes in take splitter.split(seen) {
-      prove if reach is :first_gap { mold.is_free(cubes, side) } by {
+      prove if reach is :outer_run { mold.is_free(cubes, side) } by {
         a_whole_solid_is_free(mold, seen, cubes, side)
       }
 
@@ -151,8 +151,8 @@ fn candidates(mold: Mold, axis: Axis, reach: Reach) -> List<Insert> {
 // Pulls each candidate that can slide and that overlaps no larger one.
 // A large one that has to wait still reserves its cubes, or small ones would nibble it to bits.
 fn pull_round(edit mold: Mold, axis: Axis, reach: Reach) -> Round {
-  // Nothing blocks or contests the first of the :first_gap candidates.
-  claim if reach is :first_gap and result.pulled.is_empty() { is_finished(mold, axis) }
+  // Nothing blocks or contests the first of the :outer_run candidates.
+  claim if reach is :outer_run and result.pulled.is_empty() { is_finished(mold, axis) }
   claim only_adds_inserts(old mold, mold, axis)
   claim every insert in result.pulled { is_well_formed(insert, axis) }
   claim every insert in result.still_blocked { is_well_formed(insert, axis) }
@@ -166,7 +166,7 @@ fn pull_round(edit mold: Mold, axis: Axis, reach: Reach) -> Round {
       }
     }
 
-    invariant if reach is :first_gap and at > 0 { not pulled.is_empty() }
+    invariant if reach is :outer_run and at > 0 { not pulled.is_empty() }
     invariant every each in blocked { is_well_formed(each, axis) }
 
     is_contested = insert.cubes.any(cube => is_reserved.at(cube))
@@ -229,7 +229,7 @@ fn pull_all(edit mold: Mold, axis: Axis) -> List<Insert> {
     }
 
     // If the candidates that are left block each other, they have to be cut smaller.
-    if pulled.is_empty() { pulled = pull_round(edit mold, axis, :first_gap).pulled }
+    if pulled.is_empty() { pulled = pull_round(edit mold, axis, :outer_run).pulled }
     if pulled.is_empty() { return all }
     if cube_count(round.still_blocked) > slow_ratio * cube_count(pulled) { slow_rounds += 1 }
     all.append(pulled)

@@ -16,7 +16,7 @@ fn with_inserts(take mold: Mold, axis: Axis) -> Mold {
 fn by_rounds_alone(take mold: Mold, axis: Axis) -> Mold {
   loop {
     if pull_round(edit mold, axis, :up_to_the_part).pulled.is_empty()
-        and pull_round(edit mold, axis, :first_gap).pulled.is_empty() {
+        and pull_round(edit mold, axis, :outer_run).pulled.is_empty() {
       return mold
     }
   }

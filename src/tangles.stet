@@ -5,21 +5,22 @@ import ./space { Bounds, Direction, Point }
 // One cube of one solid.
 data Place { solid: Int, index: Int }
 
-data Cube {
+// What a cube is waiting for, and which cube is waiting for it.
+data CubeState {
   point: Point,
   is_blocked: Bool = false,  // Whether the next cube ahead is another solid's, and is still there.
   blocks: Place? = none,
 }
 
-// Its cubes are in order from the outside in, and they leave in that order.
-data Solid {
-  cubes: List<Cube>,
+// How far a solid has got in leaving. Its cubes are listed, and leave, from the outside in.
+data SolidState {
+  cubes: List<CubeState>,
   gone: Int = 0,   // How many are in a batch.
   clear: Int = 0,  // How many are known not to be blocked.
 }
 
 data Tangle {
-  solids: List<Solid>,
+  solids: List<SolidState>,
   to_try: List<Int>,  // The solids that may have come free.
   batches: List<List<Point>> = [],
 }
@@ -32,29 +33,29 @@ fn Tangle.link(edit self, bounds: Bounds, side: Direction) -> List<Place> {
     for index in 0..each.cubes.size { places.push(Place { solid, index }) }
   }
 
-  places.sort_by_int(place => bounds.room_ahead(@cube(place).point, side))
+  places.sort_by_int(place => bounds.room_ahead(@state(place).point, side))
   var last_in_column = Map<Point, Place>(), blockers = List<Place>()
   for place in places {
-    ahead = last_in_column.put(bounds.exit(@cube(place).point, side), place) else continue
+    ahead = last_in_column.put(bounds.exit(@state(place).point, side), place) else continue
     if ahead.solid == place.solid { continue }
-    @cube(place).is_blocked = true
-    @cube(ahead).blocks = place
+    @state(place).is_blocked = true
+    @state(ahead).blocks = place
     blockers.push(ahead)
   }
 
   blockers
 }
 
-fn Tangle.cube(self, place: Place) -> edit Cube { @solids[place.solid].cubes[place.index] }
+fn Tangle.state(self, place: Place) -> edit CubeState { @solids[place.solid].cubes[place.index] }
 
 // Makes a batch of a solid's next cubes, up to this end.
 fn Tangle.release(edit self, solid: Int, end: Int) {
   var batch = List<Point>()
   for index in @solids[solid].gone..end {
-    Cube { point, blocks, .. } = @cube(Place { solid, index })
+    CubeState { point, blocks, .. } = @state(Place { solid, index })
     batch.push(point)
     if blocks is some(behind) {
-      @cube(behind).is_blocked = false
+      @state(behind).is_blocked = false
       @to_try.push(behind.solid)
     }
   }
@@ -79,8 +80,10 @@ pub fn batches(bounds: Bounds, solids: [List<Point>], side: Direction) -> List<L
   require solids.size >= 2
 
   var tangle = Tangle {
-    solids: solids.map(points => Solid {
-      cubes: points.sorted_by(point => bounds.room_ahead(point, side)).map(point => Cube { point }),
+    solids: solids.map(points => SolidState {
+      cubes: points
+        .sorted_by(point => bounds.room_ahead(point, side))
+        .map(point => CubeState { point }),
     }),
     to_try: List.filled_by(solids.size, at => Int(at)),
   }
@@ -94,7 +97,7 @@ pub fn batches(bounds: Bounds, solids: [List<Point>], side: Direction) -> List<L
   // Nothing further out is still blocked, so the clear cubes of this solid include the blocker.
   for blocker in blockers {
     while tangle.solids[blocker.solid].gone <= blocker.index {
-      Solid { gone, clear, .. } = tangle.solids[blocker.solid]
+      SolidState { gone, clear, .. } = tangle.solids[blocker.solid]
       tangle.release(blocker.solid, min(clear, gone + largest_cut))
       tangle.release_whole()
     }

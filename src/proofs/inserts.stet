@@ -6,7 +6,7 @@ spec fn is_well_formed(insert: Insert, axis: Axis) -> Bool {
 
 spec fn is_candidate(insert: Insert, mold: Mold, axis: Axis, reach: Reach) -> Bool {
   is_well_formed(insert, axis)
-    and if reach is :first_gap { mold.is_free(insert.cubes, insert.side) }
+    and if reach is :outer_run { mold.is_free(insert.cubes, insert.side) }
 }
 
 spec fn follows(cube: Point, leader: Point, side: Direction) -> Bool {
