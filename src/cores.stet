@@ -4,13 +4,11 @@ part proofs/cores
 
 import ./columns { Division, share_of }
 import ./grid { Grid }
+import ./limits { CoreCount }
 import ./mold { Mold }
 import ./parts { Part, is_walled }
 import ./solids { is_comb, is_one_solid }
 import ./space { Axis, Block, Bounds, Direction, Point, is_ahead, is_between, is_sideways }
-
-// The most cores that a mold may have.
-pub type Limit = Int where 0 <= it <= 4, "has to be from 0 to 4"
 
 // How far a core's pins go.
 type Reach =
@@ -208,16 +206,16 @@ fn pull(edit mold: Mold, core: Core) {
 }
 
 // Adds cores to a mold that has no pieces yet, and takes their cubes out of the division's halves.
-pub fn add(edit mold: Mold, edit division: Division, axis: Axis, limit: Limit) {
+pub fn add(edit mold: Mold, edit division: Division, axis: Axis, max_cores: CoreCount) {
   proved require is_walled(mold.part), mold.pulls.is_empty(), division.is_of(mold.part, axis)
-  claim mold.part == old mold.part and mold.pulls.size <= limit
+  claim mold.part == old mold.part and mold.pulls.size <= max_cores
   claim are_different_sides(mold.pulls, axis)
   claim leave_the_closed_mold(mold, mold.pulls.size)
   claim has_the_rest(division, mold, axis)
 
   proof columns.each_half_is_one_solid(mold.part, axis, division)
   proof nothing_in_a_wall_is_trapped(mold.part, axis, division)
-  while mold.pulls.size < limit {
+  while mold.pulls.size < max_cores {
     // This is why a plate needs no test for an earlier core in its way.
     invariant other_walls_are_whole(mold)
 

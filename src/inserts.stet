@@ -6,6 +6,7 @@
 part proofs/inserts
 
 import ./grid { Grid }
+import ./limits { InsertCount, InsertSize, Limits }
 import ./mold { Mold, only_pieces_ahead }
 import ./parts { has_way_out }
 import ./solids { Splitter, is_cut_off, is_one_solid }
@@ -19,12 +20,6 @@ import ./tangles
 // numbers here, some random parts get more inserts.
 const slow_ratio = 64
 const max_slow_rounds = 8
-
-// The most inserts that a mold may have.
-pub type Limit = Int where it >= 0, "can't be negative"
-
-// The fewest cubes that an insert may have.
-pub type MinSize = Int where it >= 1, "has to be 1 or more"
 
 // How much of a column an insert may take, looking in from one side.
 type Reach =
@@ -237,7 +232,7 @@ fn pull_all(edit mold: Mold, axis: Axis) -> List<Insert> {
 }
 
 // Of the inserts that a mold with no limit would have, pulls those that are large enough, in order.
-fn pull_large_enough(edit mold: Mold, axis: Axis, min_size: MinSize) {
+fn pull_large_enough(edit mold: Mold, axis: Axis, min_size: InsertSize) {
   claim only_adds_inserts(old mold, mold, axis)
   claim adds_no_small_piece(old mold, mold, min_size)
 
@@ -266,8 +261,8 @@ fn blockers(mold: Mold, insert: Insert, own_turn: Int) -> Set<Int> {
 }
 
 // Of the inserts that a mold with no limit would have, keeps pulling the largest that can slide.
-fn pull_largest(edit mold: Mold, axis: Axis, limit: Limit, min_size: MinSize) {
-  claim mold.pulls.size <= old mold.pulls.size + limit
+fn pull_largest(edit mold: Mold, axis: Axis, max_inserts: InsertCount, min_size: InsertSize) {
+  claim mold.pulls.size <= old mold.pulls.size + max_inserts
   claim only_adds_inserts(old mold, mold, axis)
   claim adds_no_small_piece(old mold, mold, min_size)
 
@@ -287,7 +282,7 @@ fn pull_largest(edit mold: Mold, axis: Axis, limit: Limit, min_size: MinSize) {
     if blockers_left[at] == 0 { queue.push(at, (a, b) => goes_first(all, a, b)) }
   }
 
-  while mold.pulls.size - first_turn < limit
+  while mold.pulls.size - first_turn < max_inserts
       and queue.pop((a, b) => goes_first(all, a, b)) is some(at) {
     if all[at].cubes.size < min_size { break }  // No other that can slide is any larger.
     if not mold.try_pull(all[at].cubes, all[at].side) { panic("nothing was in this insert's way") }
@@ -303,20 +298,20 @@ fn goes_first(all: [Insert], a: Int, b: Int) -> Bool {
 }
 
 // Adds inserts to a mold whose halves open along this axis.
-pub fn add(edit mold: Mold, axis: Axis, limit: Limit?, min_size: MinSize) {
+pub fn add(edit mold: Mold, axis: Axis, limits: Limits) {
   claim only_adds_inserts(old mold, mold, axis)
-  claim adds_no_small_piece(old mold, mold, min_size)
-  claim if limit is some(most) { mold.pulls.size <= old mold.pulls.size + most }
-  claim if limit is none and min_size == 1 { is_finished(mold, axis) }
+  claim adds_no_small_piece(old mold, mold, limits.min_insert_size)
+  claim if limits.max_inserts is some(most) { mold.pulls.size <= old mold.pulls.size + most }
+  claim if limits.max_inserts is none and limits.min_insert_size == 1 { is_finished(mold, axis) }
 
   // If no insert is wanted, none is looked for or tried, even on a copy of the mold.
-  claim if limit == 0 { in_sight never called and Mold.try_pull never called }
+  claim if limits.max_inserts == 0 { in_sight never called and Mold.try_pull never called }
 
-  if limit == 0 { return }
-  if limit is some(most) {
-    pull_largest(edit mold, axis, most, min_size)
-  } else if min_size > 1 {
-    pull_large_enough(edit mold, axis, min_size)
+  if limits.max_inserts == 0 { return }
+  if limits.max_inserts is some(most) {
+    pull_largest(edit mold, axis, most, limits.min_insert_size)
+  } else if limits.min_insert_size > 1 {
+    pull_large_enough(edit mold, axis, limits.min_insert_size)
   } else {
     _ = pull_all(edit mold, axis)
   }

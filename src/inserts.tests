@@ -4,11 +4,11 @@ import ./plans
 import ./samples { Carving, Pipe, Scatter, sees_out }
 
 fn without_inserts(part: Part, axis: Axis, max_cores: Size = 0) -> Mold {
-  plans.survey(part, [axis], 0, max_cores).chosen().mold
+  plans.survey(part, [axis], Limits { max_cores, max_inserts: 0 }).chosen().mold
 }
 
 fn with_inserts(take mold: Mold, axis: Axis) -> Mold {
-  add(edit mold, axis, none, 1)
+  add(edit mold, axis, Limits {})
   mold
 }
 
@@ -83,6 +83,6 @@ test "a long pipe's filling is just its hidden cubes, under a limit that has roo
   set_time_limit(120s)
   part = pipe.part(1000)
   var mold = without_inserts(part, axis)
-  add(edit mold, axis, each(none, Int.max_value()), 1)
+  add(edit mold, axis, Limits { max_inserts: each(none, Int.max_value()) })
   expect not mold.cubes_to_fill().any(cube => Direction.all.any(way => sees_out(part, cube, way)))
 }

@@ -1,9 +1,8 @@
 import cli
 import io
 import system
-import ./cores
 import ./drawing
-import ./inserts
+import ./limits { Limits }
 import ./plans
 import ./report
 import ./space { Axis }
@@ -13,20 +12,12 @@ import ./space { Axis }
 // plate with pins that reach in through the closed mold, and it comes out first. An insert is a
 // loose piece that comes out after the halves. If one is filled, so is any that it blocks.
 data Options {
-  file: cli.FileOrDash?,                 // the drawing, or else standard input
-  max_cores: cores.Limit = 0,            // use at most N side cores, from 0 to 4
-  max_inserts: inserts.Limit?,           // use at most N inserts, and fill what's still trapped
-  min_insert_size: inserts.MinSize = 1,  // fill each insert that has fewer than N cubes
-  axis: Axis?,                           // try only this axis
+  file: cli.FileOrDash?,  // the drawing, or else standard input
+  limits: Limits,
+  axis: Axis?,  // try only this axis
 }
 
-Options is cli.Cli {
-  file as "FILE",
-  max_cores as "--cores N",
-  max_inserts as "--max-inserts N",
-  min_insert_size as "--min-insert-size N",
-  axis as "--axis"
-}
+Options is cli.Cli { file as "FILE", axis as "--axis" }
 
 fn complain(exit_code: u8, message: Str) -> u8 {
   io.report(exit_code, "mold-check: {system.unquoted_line(message)}")
@@ -37,7 +28,7 @@ fn main() -> u8 {
   text = io.reader_or_stdin(options.file?.path()).read_all() catch e { return complain(2, "{e}") }
   part = drawing.parse(text) catch mistake { return complain(2, mistake.message()) }
   axes: plans.Axes = if options.axis is some(axis) { [axis] } else { [:z, :y, :x] }
-  survey = plans.survey(part, axes, options.max_inserts, options.max_cores, options.min_insert_size)
+  survey = plans.survey(part, axes, options.limits)
   io.with_stdout(print => print(report.write(survey))) catch e {
     return complain(3, "the output is incomplete: {e}")
   }

@@ -1,7 +1,8 @@
 // Makes a plan for each axis that the mold might open along, and chooses among them.
 import ./columns { Division, share_of }
 import ./cores
-import ./inserts { Limit, MinSize }
+import ./inserts
+import ./limits { CoreCount, Limits }
 import ./mold { Mold, Owner, pieces_have_a_way_out }
 import ./parts { Part, has_way_out, is_walled }
 import ./space { Axis, Direction, Point, is_sideways }
@@ -67,7 +68,7 @@ spec fn Plan.has_sound_cores(self, most: Int) -> Bool {
 
 pub type Axes = List<Axis> where it.size > 0
 
-pub data Survey { tried: List<Plan>, chosen_at: Int, max_cores: cores.Limit }
+pub data Survey { tried: List<Plan>, chosen_at: Int, limits: Limits }
 
 pub fn Survey.chosen(self) -> read Plan { @tried[@chosen_at] }
 
@@ -86,28 +87,25 @@ fn pull_halves(edit mold: Mold, axis: Axis, division: Division) {
   mold.pull(division.minus_half, axis.minus)
 }
 
-fn plan_along(
-  part: Part,
-  axis: Axis,
-  max_inserts: Limit?,
-  max_cores: cores.Limit = 0,
-  min_insert_size: MinSize = 1,
-) -> Plan {
+fn plan_along(part: Part, axis: Axis, limits: Limits) -> Plan {
   proved require is_walled(part)
   claim result.axis == axis and result.mold.part == part
-  claim if max_inserts is some(most) { result.insert_count() <= most }
-  claim if max_inserts is none and min_insert_size == 1 { result.fills_only_hidden_cubes() }
+  claim if limits.max_inserts is some(most) { result.insert_count() <= most }
+  claim if limits.max_inserts is none and limits.min_insert_size == 1 {
+    result.fills_only_hidden_cubes()
+  }
+
   claim result.fills_all_hidden_cubes()
   claim result.is_cores_halves_inserts()
-  claim result.has_sound_cores(max_cores)
-  claim result.has_no_insert_below(min_insert_size)
+  claim result.has_sound_cores(limits.max_cores)
+  claim result.has_no_insert_below(limits.min_insert_size)
 
   var division = columns.divide(part, axis), mold = Mold.around(part)
-  cores.add(edit mold, edit division, axis, max_cores)
+  cores.add(edit mold, edit division, axis, limits.max_cores)
   core_count = mold.pulls.size
   spec with_cores = mold
   pull_halves(edit mold, axis, division)
-  inserts.add(edit mold, axis, max_inserts, min_insert_size)
+  inserts.add(edit mold, axis, limits)
   proof cores.cores_stay_free(with_cores, mold, core_count)
   proof pieces_have_a_way_out(mold)
   Plan {
@@ -125,26 +123,20 @@ fn Plan.cost(self) -> (Int, Int, Int, Int) {
 }
 
 // A tie goes to the axis that's listed first.
-pub fn survey(
-  part: Part,
-  axes: Axes,
-  max_inserts: Limit? = none,
-  max_cores: cores.Limit = 0,
-  min_insert_size: MinSize = 1,
-) -> Survey {
+pub fn survey(part: Part, axes: Axes, limits: Limits) -> Survey {
   proved require is_walled(part)
   claim result.tried.size == axes.size
   claim every at, plan in result.tried { plan.axis == axes[at] and plan.mold.part == part }
   claim every plan in result.tried { plan.is_cores_halves_inserts() }
-  claim every plan in result.tried { plan.has_sound_cores(max_cores) }
+  claim every plan in result.tried { plan.has_sound_cores(limits.max_cores) }
   claim every plan in result.tried { plan.fills_all_hidden_cubes() }
-  claim every plan in result.tried { plan.has_no_insert_below(min_insert_size) }
+  claim every plan in result.tried { plan.has_no_insert_below(limits.min_insert_size) }
 
   // A limit on inserts is kept, and without one no cube is filled needlessly.
   claim every plan in result.tried {
-    if max_inserts is some(most) {
+    if limits.max_inserts is some(most) {
       plan.insert_count() <= most
-    } else if min_insert_size == 1 {
+    } else if limits.min_insert_size == 1 {
       plan.fills_only_hidden_cubes()
     }
   }
@@ -169,16 +161,16 @@ pub fn survey(
     }
   }
 
-  tried = axes.map(axis => plan_along(part, axis, max_inserts, max_cores, min_insert_size))
+  tried = axes.map(axis => plan_along(part, axis, limits))
   chosen_at = tried.find_min_by(plan => plan.cost()) else panic("there's always an axis")
-  Survey { tried, chosen_at, max_cores }
+  Survey { tried, chosen_at, limits }
 }
 
 // Unless the inserts are limited, cores never change which cubes the chosen plan fills.
-pub proof fn cores_keep_the_filling(part: Part, axes: Axes, max_cores: cores.Limit, cube: Point) {
+pub proof fn cores_keep_the_filling(part: Part, axes: Axes, max_cores: CoreCount, cube: Point) {
   require is_walled(part)
-  claim if survey(part, axes, none, max_cores) returns cored
-      and survey(part, axes, none, 0) returns plain {
+  claim if survey(part, axes, Limits { max_cores }) returns cored
+      and survey(part, axes, Limits { max_cores: 0 }) returns plain {
     cored.chosen().mold.is_unclaimed(cube) == plain.chosen().mold.is_unclaimed(cube)
   }
 }

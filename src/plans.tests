@@ -1,9 +1,10 @@
 import ./drawing
+import ./limits { InsertCount, InsertSize }
 import ./model { Piece }
 import ./samples { Carving, Scatter, is_one_solid, sees_out }
 import ./space { Direction, Point }
 
-fn survey_of(text: Str) -> Survey { survey(drawing.parse(text), [:z, :y, :x]) }
+fn survey_of(text: Str) -> Survey { survey(drawing.parse(text), [:z, :y, :x], Limits {}) }
 
 fn cubes_of(mold: Mold, turn: Int) -> List<Point> {
   mold.owners.bounds.cubes().filter(cube => mold.owners.at(cube) == :piece(turn))
@@ -74,7 +75,7 @@ fn expect_only_hidden_cubes_filled(part: Part, mold: Mold) {
 // The direction and the size of each insert, when the mold opens upward.
 fn inserts_of(text: Str) -> List<(Direction, Int)> {
   part = drawing.parse(text)
-  plan = plan_along(part, :z, none)
+  plan = plan_along(part, :z, Limits {})
   expect_a_sound_plan(part, plan)
   expect_only_hidden_cubes_filled(part, plan.mold)
   List.filled_by(
@@ -109,7 +110,7 @@ test "fewer inserts win over fewer trapped cubes" {
 
 test "a complete tie goes to the axis that's listed first" {
   axes: Axes = [each(Axis.all), each(Axis.all), each(Axis.all)]
-  expect survey(drawing.parse(samples.sealed), axes).chosen_at == 0
+  expect survey(drawing.parse(samples.sealed), axes, Limits {}).chosen_at == 0
 }
 
 test "a sealed hollow has to be filled" {
@@ -141,7 +142,7 @@ test "inserts that block each other are cut apart" {
 
 test "every plan is sound, and the chosen one needs the least filling" (scatter: Scatter) {
   part = scatter.part()
-  found = survey(part, [:z, :y, :x])
+  found = survey(part, [:z, :y, :x], Limits {})
   for plan in found.tried {
     expect_a_sound_plan(part, plan)
     expect_only_hidden_cubes_filled(part, plan.mold)
@@ -154,11 +155,11 @@ test "under a limit, the filling decides the axis" {
   // A block with a deep pit in its right side, and a shallow one in its top.
   part =
     drawing.parse("####\n####\n####\n\n####\n##..\n####\n\n####\n####\n####\n\n####\n#.##\n####")
-  found = survey(part, [:z, :y, :x], 0)
+  found = survey(part, [:z, :y, :x], Limits { max_inserts: 0 })
   expect found.tried.map(plan => plan.mold.filling()) == [2, 3, 1]
   expect found.chosen().axis == :x
-  expect survey(part, [:y], 1).chosen().mold.filling() == 1
-  expect survey(part, [:y, :z], 1).chosen().axis == :z
+  expect survey(part, [:y], Limits { max_inserts: 1 }).chosen().mold.filling() == 1
+  expect survey(part, [:y, :z], Limits { max_inserts: 1 }).chosen().axis == :z
 }
 
 test "a limit is spent on the largest inserts, even those found late" {
@@ -166,14 +167,17 @@ test "a limit is spent on the largest inserts, even those found late" {
   slab = "####\n".repeat(4)
   groove = "....\n.##.\n.##.\n....\n"
   dimple = "####\n###.\n####\n####\n"
-  mold = plan_along(drawing.parse([slab, groove, slab, dimple, slab].join("\n")), :z, 2).mold
+  mold = plan_along(drawing.parse([slab, groove, slab, dimple, slab].join("\n")), :z, Limits {
+    max_inserts: 2,
+  }).mold
+
   expect [cubes_of(mold, 2).size, cubes_of(mold, 3).size, mold.filling()] == [10, 2, 1]
 }
 
 test "of two inserts that are as large, a limit keeps the earlier" {
   notched = "###\n\n.#.\n\n###\n"
   expect inserts_of(notched) == [(:right, 1), (:left, 1)]
-  mold = plan_along(drawing.parse(notched), :z, 1).mold
+  mold = plan_along(drawing.parse(notched), :z, Limits { max_inserts: 1 }).mold
   expect mold.pulls[2..] == [:right]
   expect mold.cubes_to_fill() == [Point { x: 1, y: 1, z: 2 }]
 }
@@ -183,17 +187,18 @@ test "each insert that's allowed saves filling, until none is left to save" (
   axis: Axis,
 ) {
   part = scatter.part()
-  unlimited = plan_along(part, axis, none)
+  unlimited = plan_along(part, axis, Limits {})
   var filling_before = unlimited.trapped_cubes + 1
   for limit in 0..=unlimited.insert_count() {
-    plan = plan_along(part, axis, limit)
+    plan = plan_along(part, axis, Limits { max_inserts: limit })
     expect_a_sound_plan(part, plan)
     expect plan.insert_count() == limit and plan.mold.filling() < filling_before
     filling_before = plan.mold.filling()
   }
 
   expect filling_before == unlimited.mold.filling()
-  expect plan_along(part, axis, Int.max_value()).insert_count() == unlimited.insert_count()
+  expect plan_along(part, axis, Limits { max_inserts: Int.max_value() }).insert_count()
+    == unlimited.insert_count()
 }
 
 // Whether only the piece itself, and cubes that have gone, are ahead of it.
@@ -233,18 +238,21 @@ test "a limit keeps the largest insert that can slide, and the earliest in a tie
   axis: Axis,
 ) {
   part = scatter.part()
-  unlimited = plan_along(part, axis, none)
-  expect_the_largest_are_kept(unlimited.mold, plan_along(part, axis, unlimited.insert_count()).mold)
+  unlimited = plan_along(part, axis, Limits {})
+  expect_the_largest_are_kept(
+    unlimited.mold,
+    plan_along(part, axis, Limits { max_inserts: unlimited.insert_count() }).mold,
+  )
 }
 
-fn expect_sound_plans(part: Part, axis: Axis, max_cores: cores.Limit) {
-  unlimited = plan_along(part, axis, none, max_cores)
+fn expect_sound_plans(part: Part, axis: Axis, max_cores: CoreCount) {
+  unlimited = plan_along(part, axis, Limits { max_cores })
   expect unlimited.core_count <= max_cores
   expect_a_sound_plan(part, unlimited)
   expect_only_hidden_cubes_filled(part, unlimited.mold)
   expect_true_counts(part, unlimited)
   for limit in [unlimited.insert_count() / 2, unlimited.insert_count()] {
-    limited = plan_along(part, axis, limit, max_cores)
+    limited = plan_along(part, axis, Limits { max_cores, max_inserts: limit })
     expect limited.insert_count() == limit and limited.core_count == unlimited.core_count
     expect_a_sound_plan(part, limited)
     expect_the_largest_are_kept(unlimited.mold, limited.mold, unlimited.core_count)
@@ -262,7 +270,7 @@ test "the plans are sound for a pipe so long that a side is cleared" {
 }
 
 test "with the same filling and inserts, fewer cores win over fewer trapped cubes" {
-  found = survey(drawing.parse(samples.cross_drilled), [:z, :y, :x], max_cores: 4)
+  found = survey(drawing.parse(samples.cross_drilled), [:z, :y, :x], Limits { max_cores: 4 })
   expect found.tried.map(plan => (plan.insert_count(), plan.core_count, plan.trapped_cubes))
     == [(0, 2, 2), (0, 3, 6), (0, 1, 3)]
   expect found.chosen().axis == :x
@@ -273,7 +281,7 @@ test "fewer inserts win over fewer cores" {
   groove = "###\n##.\n###\n"
   pit = "###\n#..\n###\n"
   part = drawing.parse([groove, pit, groove, pit, groove].join("\n"))
-  found = survey(part, [:z, :y], max_cores: 4)
+  found = survey(part, [:z, :y], Limits { max_cores: 4 })
   expect found.tried.map(plan => (plan.insert_count(), plan.core_count)) == [(2, 0), (0, 1)]
   expect found.chosen().axis == :y
 }
@@ -281,7 +289,7 @@ test "fewer inserts win over fewer cores" {
 test "plans with cores are sound, with a limit on inserts and without" (
   scatter: Scatter,
   axis: Axis,
-  max_cores: cores.Limit,
+  max_cores: CoreCount,
 ) {
   expect_sound_plans(scatter.part(), axis, max_cores)
 }
@@ -298,8 +306,8 @@ fn pieces_of(mold: Mold) -> List<Piece> {
   })
 }
 
-fn expect_the_model_agrees(part: Part, axis: Axis, max_cores: cores.Limit) {
-  mold = plan_along(part, axis, 0, max_cores).mold
+fn expect_the_model_agrees(part: Part, axis: Axis, max_cores: CoreCount) {
+  mold = plan_along(part, axis, Limits { max_cores, max_inserts: 0 }).mold
   expect pieces_of(mold) == model.cores_and_halves(part, axis, max_cores)
 }
 
@@ -313,9 +321,13 @@ test "a larger part's cores and halves are the model's" (carving: Carving, axis:
 }
 
 // The size of each insert, and the count of cubes to fill, when the mold opens upward.
-fn sizes_and_filling(text: Str, min_size: MinSize, limit: Limit? = none) -> (List<Int>, Int) {
+fn sizes_and_filling(
+  text: Str,
+  min_size: InsertSize,
+  limit: InsertCount? = none,
+) -> (List<Int>, Int) {
   part = drawing.parse(text)
-  plan = plan_along(part, :z, limit, min_insert_size: min_size)
+  plan = plan_along(part, :z, Limits { max_inserts: limit, min_insert_size: min_size })
   expect_a_sound_plan(part, plan)
   (List.filled_by(plan.insert_count(), at => cubes_of(plan.mold, at + 2).size), plan.mold.filling())
 }
@@ -335,7 +347,7 @@ test "a limit is never spent on an insert that's too small" {
 
 test "the inserts behind one that's too small are filled with it" {
   pipe = samples.pipe_under("####.###.#.##")
-  limit: Limit? = each(none, 4)
+  limit: InsertCount? = each(none, 4)
   expect sizes_and_filling(pipe, 1, limit) == ([2, 1, 3, 4], 0)
   expect sizes_and_filling(pipe, 2, limit) == ([2], 8)
 }
@@ -360,11 +372,12 @@ fn pieces_left(unlimited: Plan, min_size: Int, limit: Int?) -> List<Piece> {
   gone.map(turn => pieces[turn])
 }
 
-fn expect_small_inserts_filled(part: Part, axis: Axis, max_cores: cores.Limit, min_size: MinSize) {
-  unlimited = plan_along(part, axis, none, max_cores)
-  limits: List<Limit?> = [none, 2, unlimited.insert_count()]
+fn expect_small_inserts_filled(part: Part, axis: Axis, max_cores: CoreCount, min_size: InsertSize) {
+  unlimited = plan_along(part, axis, Limits { max_cores })
+  limits: List<InsertCount?> = [none, 2, unlimited.insert_count()]
   for limit in limits {
-    plan = plan_along(part, axis, limit, max_cores, min_size)
+    plan =
+      plan_along(part, axis, Limits { max_cores, max_inserts: limit, min_insert_size: min_size })
     pieces = pieces_of(plan.mold)
     expect_a_sound_plan(part, plan)
     expect pieces[plan.core_count + 2..].all(insert => insert.cubes.size >= min_size)
@@ -375,7 +388,7 @@ fn expect_small_inserts_filled(part: Part, axis: Axis, max_cores: cores.Limit, m
 test "a least size leaves the pieces that the model does" (
   scatter: Scatter,
   axis: Axis,
-  max_cores: cores.Limit,
+  max_cores: CoreCount,
 ) {
   for min_size in 1..=4 {
     expect_small_inserts_filled(scatter.part(), axis, max_cores, min_size)
@@ -387,7 +400,7 @@ type SmallSize = Int where 2 <= it <= 30
 test "a least size leaves a larger part the pieces that the model does" (
   carving: Carving,
   axis: Axis,
-  max_cores: cores.Limit,
+  max_cores: CoreCount,
   min_size: SmallSize,
 ) {
   set_time_limit(120s)

@@ -43,7 +43,7 @@ fn comparison(survey: Survey) -> Text {
     rows.push(row)
   }
 
-  if survey.max_cores > 0 {
+  if survey.limits.max_cores > 0 {
     return unicode.format_table(rows, [:left, :right, :right, :right, :right, :right])
   }
 

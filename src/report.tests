@@ -1,10 +1,12 @@
-import ./cores
 import ./drawing
 import ./grid { Grid }
+import ./limits { CoreCount, Limits }
 import ./samples { Scatter }
 import ./space { Axis, Bounds }
 
-fn report_of(text: Str) -> Text { write(plans.survey(drawing.parse(text), [:z, :y, :x])) }
+fn report_of(text: Str) -> Text {
+  write(plans.survey(drawing.parse(text), [:z, :y, :x], Limits {}))
+}
 
 test "inserts are lettered as a spreadsheet's columns are" {
   expect [0, 25, 26, 27, 52, 701, 702].map(letters) == ["A", "Z", "AA", "AB", "BA", "ZZ", "AAA"]
@@ -44,7 +46,7 @@ fn report_of_specks_and(extra: Point) -> Text {
   var part = Grid.filled(Bounds { x: 7, y: 7, z: 7 }, false)
   part.set_all(Direction.all.map(way => Point { x: 3, y: 3, z: 3 }.moved(way, 2)), true)
   part.set(extra, true)
-  write(plans.survey(part, [:z]))
+  write(plans.survey(part, [:z], Limits {}))
 }
 
 test "any one face joins filling to the part, and an edge doesn't" {
@@ -86,7 +88,7 @@ fn expect_it_reads_back(survey: Survey) {
   mold = survey.chosen().mold
   printed = write(survey)
   expect printed.starts_with("Best direction: {survey.chosen().axis.name} (")
-  shows_cores = survey.max_cores > 0
+  shows_cores = survey.limits.max_cores > 0
   expect paragraph(printed, "Axis").map(words => words[..5 + Int(shows_cores)].join(" "))
     == survey.tried.map(plan => counts_of(plan, shows_cores))
   expect printed.contains("Cores") == shows_cores
@@ -117,12 +119,12 @@ fn expect_it_reads_back(survey: Survey) {
 }
 
 test "what's printed reads back as the chosen mold" (scatter: Scatter) {
-  expect_it_reads_back(plans.survey(scatter.part(), [:z, :y, :x]))
-  expect_it_reads_back(plans.survey(scatter.part(), [:z, :y, :x], 1))
+  expect_it_reads_back(plans.survey(scatter.part(), [:z, :y, :x], Limits {}))
+  expect_it_reads_back(plans.survey(scatter.part(), [:z, :y, :x], Limits { max_inserts: 1 }))
 }
 
 test "the map stays in columns when the letters run out" {
-  shelves = plans.survey(drawing.parse(samples.shelves), [:z])
+  shelves = plans.survey(drawing.parse(samples.shelves), [:z], Limits {})
   expect_it_reads_back(shelves)
   expect write(shelves).contains("z=54\n  +  +  +\n  + AA  +\n  +  +  +\n")
 }
@@ -130,10 +132,13 @@ test "the map stays in columns when the letters run out" {
 test "what's printed reads back with cores too" (
   scatter: Scatter,
   axis: Axis,
-  max_cores: cores.Limit,
+  max_cores: CoreCount,
 ) {
-  expect_it_reads_back(plans.survey(scatter.part(), [axis], none, max_cores))
-  expect_it_reads_back(plans.survey(scatter.part(), [:z, :y, :x], 0, max_cores))
+  expect_it_reads_back(plans.survey(scatter.part(), [axis], Limits { max_cores }))
+  expect_it_reads_back(plans.survey(scatter.part(), [:z, :y, :x], Limits {
+    max_cores,
+    max_inserts: 0,
+  }))
 }
 
 test "cores use up no letters" {
@@ -141,7 +146,10 @@ test "cores use up no letters" {
   (count, last_notches) = each((26, "\n + Z # 1 1\n"), (27, "\n  + AA  #  1  1\n"))
   slab = "###\n###\n###\n\n"
   notches = "###\n.#.\n###\n\n"
-  notched = plans.survey(drawing.parse((slab + notches).repeat(count) + slab), [:z], max_cores: 1)
+  notched = plans.survey(drawing.parse((slab + notches).repeat(count) + slab), [:z], Limits {
+    max_cores: 1,
+  })
+
   expect_it_reads_back(notched)
   expect write(notched).contains(last_notches)
 }
