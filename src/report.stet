@@ -25,31 +25,35 @@ fn verdict(plan: Plan) -> Text {
   "releases with two halves"
 }
 
+// The columns of the table that compares the axes.
+table Column    | heading: Str    | alignment: unicode.Align {
+  axis          | "Axis"          | :left
+  trapped_gaps  | "Trapped gaps"  | :right
+  trapped_cubes | "Trapped cubes" | :right
+  cores         | "Cores"         | :right
+  inserts       | "Inserts"       | :right
+  to_fill       | "To fill"       | :right
+  verdict       | "Result"        | :left
+}
+
+fn Column.cell(self, plan: Plan) -> Text {
+  match self {
+    :axis => plan.axis.name
+    :trapped_gaps => "{plan.gap_count}"
+    :trapped_cubes => "{plan.trapped_cubes}"
+    :cores => "{plan.core_count}"
+    :inserts => "{plan.insert_count()}"
+    :to_fill => "{plan.mold.filling()}"
+    :verdict => verdict(plan)
+  }
+}
+
 fn comparison(survey: Survey) -> Text {
-  var rows: List<List<Text>> = [
-    ["Axis", "Trapped gaps", "Trapped cubes", "Cores", "Inserts", "To fill", "Result"],
-  ]
-  for plan in survey.tried {
-    counts = [
-      plan.gap_count,
-      plan.trapped_cubes,
-      plan.core_count,
-      plan.insert_count(),
-      plan.mold.filling(),
-    ]
-    var row: List<Text> = [plan.axis.name]
-    for count in counts { row.push("{count}") }
-    row.push(verdict(plan))
-    rows.push(row)
-  }
+  shown = Column.all.filter(column => column is not :cores or survey.limits.max_cores > 0)
+  var rows: List<List<Text>> = [shown.map(column => "{column.heading}")]
+  for plan in survey.tried { rows.push(shown.map(column => column.cell(plan))) }
 
-  if survey.limits.max_cores > 0 {
-    return unicode.format_table(rows, [:left, :right, :right, :right, :right, :right])
-  }
-
-  cores_column = 3
-  for edit row in rows { _ = row.remove(cores_column) }
-  unicode.format_table(rows, [:left, :right, :right, :right, :right])
+  unicode.format_table(rows, shown.map(column => column.alignment))
 }
 
 // Counts A to Z, and then AA, AB and so on.
