@@ -7,12 +7,22 @@ import ./mold { Mold, Owner, pieces_have_a_way_out }
 import ./parts { Part, has_way_out, is_walled }
 import ./space { Axis, Direction, Point, is_sideways }
 
-// A plan's mold has its cores first, then its halves, plus and then minus, and then its inserts.
-pub const half_count = 2
+const half_count = 2
 
 pub data Plan { axis: Axis, mold: Mold, core_count: Size, gap_count: Int, trapped_cubes: Int }
 
-pub fn Plan.insert_count(self) -> Int { @mold.pulls.size - @core_count - half_count }
+// The kinds of piece, in the order that they come out. Cores and inserts are each counted from 0.
+pub type Kind = core(index: Int) | plus_half | minus_half | insert(index: Int)
+
+fn Plan.first_insert_turn(self) -> Int { @core_count + half_count }
+
+pub fn Plan.insert_count(self) -> Int { @mold.pulls.size - @first_insert_turn() }
+
+pub fn Plan.kind(self, turn: Int) -> Kind {
+  if turn < @core_count { return :core(turn) }
+  if turn >= @first_insert_turn() { return :insert(turn - @first_insert_turn()) }
+  if turn == @core_count { :plus_half } else { :minus_half }
+}
 
 // Whether the halves come off right after the cores, with all that they can take but what a core
 // has, and every other piece slides sideways.

@@ -84,6 +84,13 @@ fn inserts_of(text: Str) -> List<(Direction, Int)> {
   )
 }
 
+test "the cores come first, then the halves, and then the inserts" {
+  plan = plan_along(drawing.parse(samples.three_pits), :z, Limits { max_cores: 1 })
+  expect List.filled_by(plan.mold.pulls.size, turn => plan.kind(turn))
+    == [:core(0), :plus_half, :minus_half, :insert(0), :insert(1)]
+  expect plan.insert_count() == 2
+}
+
 test "a cup is molded along its own axis, whichever way it's turned" {
   expect survey_of(samples.cup).chosen().axis == :z
   expect survey_of("###\n###\n\n###\n#.#\n\n###\n###").chosen().axis == :y

@@ -2,7 +2,7 @@
 import unicode
 import ./lumps { Lump }
 import ./mold { Mold, Owner }
-import ./plans { Plan, Survey, half_count }
+import ./plans { Kind, Plan, Survey }
 import ./space { Direction, Point }
 
 pub fn write(survey: Survey) -> Text {
@@ -63,21 +63,29 @@ fn letters(index: Int) -> Text {
   name
 }
 
+fn noun(kind: Kind) -> Str {
+  match kind {
+    :core(_) => "core"
+    :plus_half | :minus_half => "half"
+    :insert(_) => "insert"
+  }
+}
+
+fn label(kind: Kind) -> Text {
+  match kind {
+    :core(index) => "{index + 1}"
+    :plus_half => "+"
+    :minus_half => "-"
+    :insert(index) => letters(index)
+  }
+}
+
 fn mark(plan: Plan, owner: Owner) -> Text {
   match owner {
     :part => "#"
     :filling => "*"
-    :piece(turn) if turn < plan.core_count => "{turn + 1}"
-    :piece(turn) if turn == plan.core_count => "+"
-    :piece(turn) if turn == plan.core_count + 1 => "-"
-    :piece(turn) => letters(turn - plan.core_count - half_count)
+    :piece(turn) => label(plan.kind(turn))
   }
-}
-
-fn kind(plan: Plan, turn: Int) -> Text {
-  if turn < plan.core_count { return "core" }
-  if turn < plan.core_count + half_count { return "half" }
-  "insert"
 }
 
 fn removal_order(plan: Plan) -> Text {
@@ -89,9 +97,10 @@ fn removal_order(plan: Plan) -> Text {
 
   var rows: List<List<Text>> = [["Order", "Piece", "Slides", "Cubes"]]
   for turn, direction in mold.pulls {
+    kind = plan.kind(turn)
     rows.push([
       "{turn + 1}",
-      "{kind(plan, turn)} {mark(plan, :piece(turn))}",
+      "{noun(kind)} {label(kind)}",
       "{direction.label} ({direction.name})",
       "{sizes[turn]}",
     ])
