@@ -1,4 +1,4 @@
-part of inserts
+part of search
 
 spec fn is_well_formed(insert: Insert, axis: Axis) -> Bool {
   is_one_solid(insert.cubes) and has_no_repeats(insert.cubes) and is_sideways(insert.side, axis)

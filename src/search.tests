@@ -1,4 +1,6 @@
 import ./drawing
+import ./inserts
+import ./limits { Limits }
 import ./parts { Part }
 import ./plans
 import ./samples { Carving, Pipe, Scatter, sees_out }
@@ -8,7 +10,7 @@ fn without_inserts(part: Part, axis: Axis, max_cores: Size = 0) -> Mold {
 }
 
 fn with_inserts(take mold: Mold, axis: Axis) -> Mold {
-  add(edit mold, axis, Limits {})
+  _ = pull_all(edit mold, axis)
   mold
 }
 
@@ -83,6 +85,6 @@ test "a long pipe's filling is just its hidden cubes, under a limit that has roo
   set_time_limit(120s)
   part = pipe.part(1000)
   var mold = without_inserts(part, axis)
-  add(edit mold, axis, Limits { max_inserts: each(none, Int.max_value()) })
+  inserts.add(edit mold, axis, Limits { max_inserts: each(none, Int.max_value()) })
   expect not mold.cubes_to_fill().any(cube => Direction.all.any(way => sees_out(part, cube, way)))
 }
