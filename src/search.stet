@@ -36,6 +36,8 @@ fn cube_count(inserts: [Insert]) -> Int { inserts.sum(insert => insert.cubes.siz
 
 data Round { pulled: List<Insert>, still_blocked: List<Insert> }
 
+type Progress = finished | too_slow
+
 // Whether the earlier pieces are as they were, and any new ones slide sideways.
 pub spec fn only_adds_inserts(before: Mold, after: Mold, axis: Axis) -> Bool {
   after.only_adds_to(before)
@@ -141,6 +143,8 @@ fn candidates(mold: Mold, axis: Axis, reach: Reach) -> List<Insert> {
 // Pulls each candidate that can slide and that overlaps no larger one.
 // A large one that has to wait still reserves its cubes, or small ones would nibble it to bits.
 fn pull_round(edit mold: Mold, axis: Axis, reach: Reach) -> Round {
+  claim if result.pulled.is_empty() and result.still_blocked.is_empty() { is_finished(mold, axis) }
+
   // Nothing blocks or contests the first of the :outer_run candidates.
   claim if reach is :outer_run and result.pulled.is_empty() { is_finished(mold, axis) }
   claim only_adds_inserts(old mold, mold, axis)
@@ -156,6 +160,7 @@ fn pull_round(edit mold: Mold, axis: Axis, reach: Reach) -> Round {
       }
     }
 
+    invariant if at > 0 { pulled.size + blocked.size > 0 }
     invariant if reach is :outer_run and at > 0 { not pulled.is_empty() }
     invariant every each in blocked { is_well_formed(each, axis) }
 
@@ -172,7 +177,12 @@ fn pull_round(edit mold: Mold, axis: Axis, reach: Reach) -> Round {
   // Taken from the outside in, a whole row of them leaves now, and doesn't need a round for each.
   blocked.sort_by_int(insert => insert.depth(mold.owners.bounds))
   var still_blocked = List<Insert>()
-  for insert in take blocked {
+  spec pulled_at_once = pulled.size
+  spec tried_once = mold
+  for at, insert in take blocked {
+    invariant pulled.size + still_blocked.size == pulled_at_once + at
+    invariant if at == 0 and pulled_at_once == 0 { identical(mold, tried_once) }
+
     if mold.try_pull(insert.cubes, insert.side) {
       pulled.push(insert)
     } else {
@@ -204,24 +214,52 @@ fn clear_side(edit mold: Mold, side: Direction, axis: ProofOnly<Axis>) -> List<I
   pulled
 }
 
+// The first stage, which is all that most parts need. It gives up after too many slow rounds.
+fn pull_by_rounds(edit mold: Mold, edit all: List<Insert>, axis: Axis) -> Progress {
+  proved require every insert in all { is_well_formed(insert, axis) }
+  claim if result is :finished { is_finished(mold, axis) }
+  claim only_adds_inserts(old mold, mold, axis)
+  claim every insert in all { is_well_formed(insert, axis) }
+
+  var slow_rounds = 0
+  while slow_rounds < max_slow_rounds {
+    round = pull_round(edit mold, axis, :up_to_the_part)
+    var pulled = take round.pulled
+
+    // If the candidates that are left block each other, they have to be cut smaller.
+    if pulled.is_empty() { pulled = pull_round(edit mold, axis, :outer_run).pulled }
+    if pulled.is_empty() { return :finished }
+    if cube_count(round.still_blocked) > slow_ratio * cube_count(pulled) { slow_rounds += 1 }
+    all.append(pulled)
+  }
+
+  :too_slow
+}
+
+// The second stage. After each round, it clears the side of the largest insert that's blocked.
+// A side that's been cleared has no more candidates, so that happens at most four times.
+fn pull_by_sides(edit mold: Mold, edit all: List<Insert>, axis: Axis) {
+  proved require every insert in all { is_well_formed(insert, axis) }
+  claim is_finished(mold, axis) and only_adds_inserts(old mold, mold, axis)
+  claim every insert in all { is_well_formed(insert, axis) }
+
+  loop {
+    round = pull_round(edit mold, axis, :up_to_the_part)
+    if round.pulled.is_empty() and round.still_blocked.is_empty() { return }
+    all.append(take round.pulled)
+    if round.still_blocked.max_by(insert => insert.cubes.size) is some(largest) {
+      all.append(clear_side(edit mold, largest.side, proof_only(axis)))
+    }
+  }
+}
+
+// Frees all that can be freed, and returns the inserts in the order that they were pulled.
 pub fn pull_all(edit mold: Mold, axis: Axis) -> List<Insert> {
   claim is_finished(mold, axis) and only_adds_inserts(old mold, mold, axis)
   claim every insert in result { is_well_formed(insert, axis) }
 
-  var all = List<Insert>(), slow_rounds = 0
-  loop {
-    round = pull_round(edit mold, axis, :up_to_the_part)
-    var pulled = take round.pulled
-    if slow_rounds >= max_slow_rounds
-        and round.still_blocked.max_by(insert => insert.cubes.size) is some(largest) {
-      // A side that's been cleared has no more candidates, so this happens at most four times.
-      pulled.append(clear_side(edit mold, largest.side, proof_only(axis)))
-    }
-
-    // If the candidates that are left block each other, they have to be cut smaller.
-    if pulled.is_empty() { pulled = pull_round(edit mold, axis, :outer_run).pulled }
-    if pulled.is_empty() { return all }
-    if cube_count(round.still_blocked) > slow_ratio * cube_count(pulled) { slow_rounds += 1 }
-    all.append(pulled)
-  }
+  var all = List<Insert>()
+  progress = pull_by_rounds(edit mold, edit all, axis)
+  if progress is :too_slow { pull_by_sides(edit mold, edit all, axis) }
+  all
 }
