@@ -1,8 +1,9 @@
 // Adds inserts to a mold, which slide off sideways once the cores and the halves are gone. The
 // search finds those that a mold with no limit would have, and this picks which of them to keep.
 import ./limits { InsertCount, InsertSize, Limits }
+import ./lineup { Lineup }
 import ./mold { Mold }
-import ./search { Insert, is_finished, only_adds_inserts }
+import ./search { is_finished, only_adds_inserts }
 import ./space { Axis }
 
 spec fn adds_no_small_piece(before: Mold, after: Mold, min_size: Int) -> Bool {
@@ -21,23 +22,6 @@ fn pull_large_enough(edit mold: Mold, axis: Axis, min_size: InsertSize) {
   }
 }
 
-// The turns of the other pieces that this one has to wait for. It leaves out those that are beyond
-// a piece that slides the same way, since that piece waits for them.
-fn blockers(mold: Mold, insert: Insert, own_turn: Int) -> Set<Int> {
-  var turns = Set<Int>()
-  for cube in insert.cubes {
-    var ahead = cube.moved(insert.side, 1)
-    while mold.owners.bounds.has(ahead) {
-      :piece(turn) = mold.owners.at(ahead) else panic("only pieces are ahead of a piece")
-      if turn != own_turn { turns.add(turn) }
-      if mold.pulls[turn] == insert.side { break }
-      ahead = ahead.moved(insert.side, 1)
-    }
-  }
-
-  turns
-}
-
 // Of the inserts that a mold with no limit would have, keeps pulling the largest that can slide.
 fn pull_largest(edit mold: Mold, axis: Axis, max_inserts: InsertCount, min_size: InsertSize) {
   claim mold.pulls.size <= old mold.pulls.size + max_inserts
@@ -47,32 +31,12 @@ fn pull_largest(edit mold: Mold, axis: Axis, max_inserts: InsertCount, min_size:
   first_turn = mold.pulls.size
   var unlimited = copy mold
   all = search.pull_all(edit unlimited, axis)
-  var blockers_left = List.filled(all.size, 0)
-  var waiting_for = List.filled_by(all.size, _ => List<Int>())
-  var queue = Heap.of(List<Int>(), (a, b) => goes_first(all, a, b))
-  for at, insert in all {
-    for turn in blockers(unlimited, insert, first_turn + at) {
-      if turn < first_turn { continue }  // The halves have gone already.
-      waiting_for[turn - first_turn].push(at)
-      blockers_left[at] += 1
-    }
-
-    if blockers_left[at] == 0 { queue.push(at, (a, b) => goes_first(all, a, b)) }
+  var lineup = Lineup(unlimited, all)
+  while mold.pulls.size - first_turn < max_inserts and lineup.pop() is some(index) {
+    insert = all[index]
+    if insert.cubes.size < min_size { break }  // No other that can slide is any larger.
+    if not mold.try_pull(insert.cubes, insert.side) { panic("nothing was in this insert's way") }
   }
-
-  while mold.pulls.size - first_turn < max_inserts
-      and queue.pop((a, b) => goes_first(all, a, b)) is some(at) {
-    if all[at].cubes.size < min_size { break }  // No other that can slide is any larger.
-    if not mold.try_pull(all[at].cubes, all[at].side) { panic("nothing was in this insert's way") }
-    for behind in waiting_for[at] {
-      blockers_left[behind] -= 1
-      if blockers_left[behind] == 0 { queue.push(behind, (a, b) => goes_first(all, a, b)) }
-    }
-  }
-}
-
-fn goes_first(all: [Insert], a: Int, b: Int) -> Bool {
-  (-all[a].cubes.size, a) < (-all[b].cubes.size, b)
 }
 
 // Adds inserts to a mold whose halves open along this axis.
