@@ -1,9 +1,8 @@
 // A slow, plain model of the rules for cores. It shares no code with the planner.
 import ./parts { Part }
+import ./pieces { Piece }
 import ./samples { is_one_solid, sees_out }
 import ./space { Axis, Direction, Point }
-
-pub data Piece { side: Direction, cubes: List<Point> }
 
 data Model { part: Part, trapped: Set<Point>, halves: List<Piece>, in_cores: Set<Point> = Set() }
 

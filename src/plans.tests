@@ -1,75 +1,15 @@
 import ./drawing
 import ./limits { InsertCount, InsertSize }
-import ./model { Piece }
-import ./samples { Carving, Scatter, is_one_solid, sees_out }
+import ./model
+import ./pieces { Piece, in_order }
+import ./samples { Carving, Scatter }
+import ./soundness { expect_a_sound_plan, expect_only_hidden_cubes_filled, expect_true_counts }
 import ./space { Direction, Point }
 
 fn survey_of(text: Str) -> Survey { survey(drawing.parse(text), [:z, :y, :x], Limits {}) }
 
 fn cubes_of(mold: Mold, turn: Int) -> List<Point> {
   mold.owners.bounds.cubes().filter(cube => mold.owners.at(cube) == :piece(turn))
-}
-
-// Acts out the removal: each piece in turn moves a step at a time until it's clear of the box.
-fn expect_it_comes_apart(part: Part, mold: Mold) {
-  var present = Set.of(part.bounds.cubes().list())
-  for turn, direction in mold.pulls {
-    piece = cubes_of(mold, turn)
-    for cube in piece { _ = present.swap_remove(cube) }
-    for steps in 1..=max(part.bounds.x, max(part.bounds.y, part.bounds.z)) {
-      expect not piece.any(cube => present.has(cube.moved(direction, steps)))
-    }
-  }
-
-  for cube in part.bounds.cubes() {
-    expect part.at(cube) == (mold.owners.at(cube) is :part)
-    expect present.has(cube) == (mold.owners.at(cube) is :part | :filling)
-  }
-}
-
-// Counts the trapped cubes one by one, and each gap by the cube at its far end.
-fn expect_true_counts(part: Part, plan: Plan) {
-  trapped = part.bounds.cubes().filter(
-    cube => not (part.at(cube)
-      or sees_out(part, cube, plan.axis.plus)
-      or sees_out(part, cube, plan.axis.minus))
-  )
-  expect plan.trapped_cubes == trapped.size
-  expect plan.gap_count == trapped.count(cube => part.at(cube.moved(plan.axis.plus, 1)))
-}
-
-// One step takes some of the piece out of the box, and the rest only to where the piece just was.
-fn expect_it_leaves_the_closed_mold(mold: Mold, turn: Int) {
-  moved = cubes_of(mold, turn).map(cube => cube.moved(mold.pulls[turn], 1))
-  inside = moved.filter(cube => mold.owners.bounds.has(cube))
-  expect inside.size < moved.size and inside.all(cube => mold.owners.at(cube) == :piece(turn))
-}
-
-fn expect_a_sound_plan(part: Part, plan: Plan) {
-  Plan { axis, mold, core_count, .. } = plan
-  expect_it_comes_apart(part, mold)
-  expect mold.filling() == part.bounds.cubes().filter(cube => mold.owners.at(cube) is :filling).size
-  expect mold.pulls[core_count..core_count + 2] == [axis.plus, axis.minus]
-  for turn, direction in mold.pulls {
-    piece = cubes_of(mold, turn)
-    expect is_one_solid(piece)
-    if core_count <= turn < core_count + 2 { continue }
-    expect direction != axis.plus and direction != axis.minus
-    if turn < core_count {
-      expect_it_leaves_the_closed_mold(mold, turn)
-    } else {
-      expect not piece.any(
-        cube => sees_out(part, cube, axis.plus) or sees_out(part, cube, axis.minus)
-      )
-    }
-  }
-}
-
-fn expect_only_hidden_cubes_filled(part: Part, mold: Mold) {
-  for cube in part.bounds.cubes() {
-    is_hidden = not part.at(cube) and not Direction.all.any(way => sees_out(part, cube, way))
-    expect is_hidden == (mold.owners.at(cube) is :filling)
-  }
 }
 
 // The direction and the size of each insert, when the mold opens upward.
@@ -306,16 +246,9 @@ test "a larger part's plans with cores are sound" (carving: Carving, axis: Axis)
   expect_sound_plans(carving.part(), axis, max_cores: 4)
 }
 
-fn pieces_of(mold: Mold) -> List<Piece> {
-  List.filled_by(mold.pulls.size, turn => Piece {
-    side: mold.pulls[turn],
-    cubes: cubes_of(mold, turn),
-  })
-}
-
 fn expect_the_model_agrees(part: Part, axis: Axis, max_cores: CoreCount) {
   mold = plan_along(part, axis, Limits { max_cores, max_inserts: 0 }).mold
-  expect pieces_of(mold) == model.cores_and_halves(part, axis, max_cores)
+  expect in_order(mold) == model.cores_and_halves(part, axis, max_cores)
 }
 
 test "the cores and halves are the model's" (scatter: Scatter, axis: Axis) {
@@ -362,7 +295,7 @@ test "the inserts behind one that's too small are filled with it" {
 // A plain model of the pieces that are left of an unlimited plan. An insert goes next if it's large
 // enough, can slide, and is the earliest such, or under a limit, the largest.
 fn pieces_left(unlimited: Plan, min_size: Int, limit: Int?) -> List<Piece> {
-  pieces = pieces_of(unlimited.mold)
+  pieces = in_order(unlimited.mold)
   turns = List.filled_by(pieces.size, turn => Int(turn))
   var gone = copy turns[..unlimited.core_count + 2]
   for _ in 0..(limit else pieces.size) {
@@ -385,7 +318,7 @@ fn expect_small_inserts_filled(part: Part, axis: Axis, max_cores: CoreCount, min
   for limit in limits {
     plan =
       plan_along(part, axis, Limits { max_cores, max_inserts: limit, min_insert_size: min_size })
-    pieces = pieces_of(plan.mold)
+    pieces = in_order(plan.mold)
     expect_a_sound_plan(part, plan)
     expect pieces[plan.core_count + 2..].all(insert => insert.cubes.size >= min_size)
     expect pieces == pieces_left(unlimited, min_size, limit)
