@@ -1,7 +1,8 @@
+import ./core_model
 import ./drawing
+import ./insert_model
 import ./limits { InsertCount, InsertSize }
-import ./model
-import ./pieces { Piece, in_order }
+import ./pieces
 import ./samples { Carving, Scatter }
 import ./soundness { expect_a_sound_plan, expect_only_hidden_cubes_filled, expect_true_counts }
 import ./space { Direction, Point }
@@ -148,48 +149,15 @@ test "each insert that's allowed saves filling, until none is left to save" (
     == unlimited.insert_count()
 }
 
-// Whether only the piece itself, and cubes that have gone, are ahead of it.
-fn could_slide(mold: Mold, piece: [Point], turn: Int, gone: [Int]) -> Bool {
-  for cube in piece {
-    var ahead = cube
-    while mold.owners.bounds.has(ahead) {
-      :piece(other) = mold.owners.at(ahead) else return false
-      if other != turn and not gone.has(other) { return false }
-      ahead = ahead.moved(mold.pulls[turn], 1)
-    }
-  }
-
-  true
-}
-
-// Each insert of the limited mold has to be one of the unlimited mold's, and the largest of those
-// that can slide by then. Of two that are as large, it's the one that's earlier there.
-fn expect_the_largest_are_kept(unlimited: Mold, limited: Mold, core_count: Size = 0) {
-  pieces = List.filled_by(unlimited.pulls.size, turn => cubes_of(unlimited, turn))
-  var gone: List<Int> = List.filled_by(core_count + 2, turn => turn)
-  for turn in core_count + 2..limited.pulls.size {
-    piece = cubes_of(limited, turn)
-    kept = pieces.find(piece) else panic("the unlimited mold has no such insert")
-    expect limited.pulls[turn] == unlimited.pulls[kept]
-    for other, rival in pieces {
-      is_better = rival.size > piece.size or (rival.size == piece.size and other < kept)
-      if is_better and not gone.has(other) { expect not could_slide(unlimited, rival, other, gone) }
-    }
-
-    gone.push(kept)
-  }
-}
-
 test "a limit keeps the largest insert that can slide, and the earliest in a tie" (
   scatter: Scatter,
   axis: Axis,
 ) {
   part = scatter.part()
   unlimited = plan_along(part, axis, Limits {})
-  expect_the_largest_are_kept(
-    unlimited.mold,
-    plan_along(part, axis, Limits { max_inserts: unlimited.insert_count() }).mold,
-  )
+  limits = Limits { max_inserts: unlimited.insert_count() }
+  expect pieces.by_kind(plan_along(part, axis, limits))
+    == insert_model.pieces_left(part.bounds, pieces.by_kind(unlimited), limits)
 }
 
 fn expect_sound_plans(part: Part, axis: Axis, max_cores: CoreCount) {
@@ -198,11 +166,13 @@ fn expect_sound_plans(part: Part, axis: Axis, max_cores: CoreCount) {
   expect_a_sound_plan(part, unlimited)
   expect_only_hidden_cubes_filled(part, unlimited.mold)
   expect_true_counts(part, unlimited)
-  for limit in [unlimited.insert_count() / 2, unlimited.insert_count()] {
-    limited = plan_along(part, axis, Limits { max_cores, max_inserts: limit })
-    expect limited.insert_count() == limit and limited.core_count == unlimited.core_count
+  for max_inserts in [unlimited.insert_count() / 2, unlimited.insert_count()] {
+    limits = Limits { max_cores, max_inserts }
+    limited = plan_along(part, axis, limits)
+    expect limited.insert_count() == max_inserts
     expect_a_sound_plan(part, limited)
-    expect_the_largest_are_kept(unlimited.mold, limited.mold, unlimited.core_count)
+    expect pieces.by_kind(limited)
+      == insert_model.pieces_left(part.bounds, pieces.by_kind(unlimited), limits)
   }
 }
 
@@ -247,8 +217,8 @@ test "a larger part's plans with cores are sound" (carving: Carving, axis: Axis)
 }
 
 fn expect_the_model_agrees(part: Part, axis: Axis, max_cores: CoreCount) {
-  mold = plan_along(part, axis, Limits { max_cores, max_inserts: 0 }).mold
-  expect in_order(mold) == model.cores_and_halves(part, axis, max_cores)
+  plan = plan_along(part, axis, Limits { max_cores, max_inserts: 0 })
+  expect pieces.by_kind(plan) == core_model.cores_and_halves(part, axis, max_cores)
 }
 
 test "the cores and halves are the model's" (scatter: Scatter, axis: Axis) {
@@ -292,36 +262,16 @@ test "the inserts behind one that's too small are filled with it" {
   expect sizes_and_filling(pipe, 2, limit) == ([2], 8)
 }
 
-// A plain model of the pieces that are left of an unlimited plan. An insert goes next if it's large
-// enough, can slide, and is the earliest such, or under a limit, the largest.
-fn pieces_left(unlimited: Plan, min_size: Int, limit: Int?) -> List<Piece> {
-  pieces = in_order(unlimited.mold)
-  turns = List.filled_by(pieces.size, turn => Int(turn))
-  var gone = copy turns[..unlimited.core_count + 2]
-  for _ in 0..(limit else pieces.size) {
-    ready = turns.filter(
-      turn => pieces[turn].cubes.size >= min_size
-        and not gone.has(turn)
-        and could_slide(unlimited.mold, pieces[turn].cubes, turn, gone)
-    )
-    if ready.is_empty() { break }
-    largest = ready.sorted_by(turn => -pieces[turn].cubes.size)[0]
-    gone.push(if limit is none { ready[0] } else { largest })
-  }
-
-  gone.map(turn => pieces[turn])
-}
-
 fn expect_small_inserts_filled(part: Part, axis: Axis, max_cores: CoreCount, min_size: InsertSize) {
   unlimited = plan_along(part, axis, Limits { max_cores })
-  limits: List<InsertCount?> = [none, 2, unlimited.insert_count()]
-  for limit in limits {
-    plan =
-      plan_along(part, axis, Limits { max_cores, max_inserts: limit, min_insert_size: min_size })
-    pieces = in_order(plan.mold)
+  counts: List<InsertCount?> = [none, 2, unlimited.insert_count()]
+  for max_inserts in counts {
+    limits = Limits { max_cores, max_inserts, min_insert_size: min_size }
+    plan = plan_along(part, axis, limits)
+    kept = pieces.by_kind(plan)
     expect_a_sound_plan(part, plan)
-    expect pieces[plan.core_count + 2..].all(insert => insert.cubes.size >= min_size)
-    expect pieces == pieces_left(unlimited, min_size, limit)
+    expect kept.inserts.all(insert => insert.cubes.size >= min_size)
+    expect kept == insert_model.pieces_left(part.bounds, pieces.by_kind(unlimited), limits)
   }
 }
 

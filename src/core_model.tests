@@ -1,6 +1,6 @@
-// A slow, plain model of the rules for cores. It shares no code with the planner.
+// A slow, plain model of the rules for cores and halves. It shares no code with the planner.
 import ./parts { Part }
-import ./pieces { Piece }
+import ./pieces { Piece, Pieces }
 import ./samples { is_one_solid, sees_out }
 import ./space { Axis, Direction, Point }
 
@@ -61,8 +61,7 @@ fn Model.offer(self, side: Direction) -> Piece? {
   Piece { side, cubes: @part.bounds.cubes().filter(cube => core.has(cube)) }
 }
 
-// The cores and then the halves, each with its cubes in the order of a drawing.
-pub fn cores_and_halves(part: Part, axis: Axis, max_cores: Int) -> List<Piece> {
+pub fn cores_and_halves(part: Part, axis: Axis, max_cores: Int) -> Pieces {
   empty = part.bounds.cubes().filter(cube => not part.at(cube))
   trapped = Set.of(empty.filter(cube => half_of(part, axis, cube) is none))
   halves = [axis.plus, axis.minus].map(side => Piece {
@@ -83,5 +82,5 @@ pub fn cores_and_halves(part: Part, axis: Axis, max_cores: Int) -> List<Piece> {
     cores.push(offers[best])
   }
 
-  cores + model.halves
+  Pieces { cores, halves: model.halves }
 }
