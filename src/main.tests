@@ -168,13 +168,11 @@ test "the direction with fewer cores is the best" with scenarios {
 }
 
 test "a side gets no core if short pins would cut a half too" with scenarios {
-  input = "###\n##.\n###\n\n###\n#..\n###\n\n###\n##.\n###\n\n###\n#..\n###\n\n###\n##.\n###\n"
-  expect_report("--cores 4 --axis z", input, "cores/refused.out")
+  expect_report("--cores 4 --axis z", samples.pitted_groove, "cores/refused.out")
 }
 
 test "what the cores leave gets inserts and filling" with scenarios {
-  input = "#####\n#####\n#####\n\n#####\n#.##.\n##.##\n\n#####\n###.#\n#####\n"
-  expect_report("--cores 1", input, "cores/mixed.out")
+  expect_report("--cores 1", die, "cores/mixed.out")
 }
 
 test "a bent wire's filling is in mid-air, and the report says so" with scenarios {

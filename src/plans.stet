@@ -97,7 +97,7 @@ fn pull_halves(edit mold: Mold, axis: Axis, division: Division) {
   mold.pull(division.minus_half, axis.minus)
 }
 
-fn plan_along(part: Part, axis: Axis, limits: Limits) -> Plan {
+pub fn plan_along(part: Part, axis: Axis, limits: Limits) -> Plan {
   proved require is_walled(part)
   claim result.axis == axis and result.mold.part == part
   claim if limits.max_inserts is some(most) { result.insert_count() <= most }

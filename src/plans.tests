@@ -4,26 +4,12 @@ import ./insert_model
 import ./limits { InsertCount, InsertSize }
 import ./pieces
 import ./samples { Carving, Scatter }
-import ./soundness { expect_a_sound_plan, expect_only_hidden_cubes_filled, expect_true_counts }
+import ./soundness {
+  checked_inserts, expect_a_sound_plan, expect_only_hidden_cubes_filled, expect_true_counts,
+}
 import ./space { Direction, Point }
 
 fn survey_of(text: Str) -> Survey { survey(drawing.parse(text), [:z, :y, :x], Limits {}) }
-
-fn cubes_of(mold: Mold, turn: Int) -> List<Point> {
-  mold.owners.bounds.cubes().filter(cube => mold.owners.at(cube) == :piece(turn))
-}
-
-// The direction and the size of each insert, when the mold opens upward.
-fn inserts_of(text: Str) -> List<(Direction, Int)> {
-  part = drawing.parse(text)
-  plan = plan_along(part, :z, Limits {})
-  expect_a_sound_plan(part, plan)
-  expect_only_hidden_cubes_filled(part, plan.mold)
-  List.filled_by(
-    plan.insert_count(),
-    at => (plan.mold.pulls[at + 2], cubes_of(plan.mold, at + 2).size),
-  )
-}
 
 test "the cores come first, then the halves, and then the inserts" {
   plan = plan_along(drawing.parse(samples.three_pits), :z, Limits { max_cores: 1 })
@@ -39,8 +25,7 @@ test "a cup is molded along its own axis, whichever way it's turned" {
 }
 
 test "with the same filling and inserts, fewer trapped cubes win" {
-  // A block with a deep pit in its right side, and a shallow one in its top.
-  found = survey_of("####\n####\n####\n\n####\n##..\n####\n\n####\n####\n####\n\n####\n#.##\n####")
+  found = survey_of(samples.deep_pit)
   expect found.tried.map(plan => (plan.insert_count(), plan.trapped_cubes))
     == [(1, 2), (2, 3), (1, 1)]
   expect found.chosen().axis == :x
@@ -67,17 +52,17 @@ test "a sealed hollow has to be filled" {
 
 test "a groove all around takes two inserts" {
   spool = "###\n###\n###\n\n...\n.#.\n...\n\n###\n###\n###"
-  expect inserts_of(spool) == [(:right, 7), (:left, 1)]
+  expect checked_inserts(spool) == ([(:right, 7), (:left, 1)], 0)
 }
 
 test "each pocket leaves by the side that takes it whole" {
   pockets = "#####\n#####\n#####\n\n.#...\n.#.##\n#####\n\n#####\n#####\n#####"
-  expect inserts_of(pockets) == [(:back, 4), (:left, 2)]
+  expect checked_inserts(pockets) == ([(:back, 4), (:left, 2)], 0)
 }
 
 test "a large insert waits for a small one that's in its way" {
   roofed = "######\n######\n######\n\n######\n#.....\n######\n\n######\n####.#\n######"
-  expect inserts_of(roofed) == [(:right, 1), (:right, 3)]
+  expect checked_inserts(roofed) == ([(:right, 1), (:right, 3)], 0)
 }
 
 test "inserts that block each other are cut apart" {
@@ -85,7 +70,8 @@ test "inserts that block each other are cut apart" {
   floor = "######\n".repeat(7)
   trench = "######\n" + "#.....\n".repeat(5) + "######\n"
   roof = "......\n.#####\n.#...#\n.#.#.#\n.#...#\n.#####\n......\n"
-  expect inserts_of([floor, trench, roof].join("\n")) == [(:right, 13), (:right, 1), (:right, 3)]
+  expect checked_inserts([floor, trench, roof].join("\n"))
+    == ([(:right, 13), (:right, 1), (:right, 3)], 0)
 }
 
 test "every plan is sound, and the chosen one needs the least filling" (scatter: Scatter) {
@@ -100,9 +86,7 @@ test "every plan is sound, and the chosen one needs the least filling" (scatter:
 }
 
 test "under a limit, the filling decides the axis" {
-  // A block with a deep pit in its right side, and a shallow one in its top.
-  part =
-    drawing.parse("####\n####\n####\n\n####\n##..\n####\n\n####\n####\n####\n\n####\n#.##\n####")
+  part = drawing.parse(samples.deep_pit)
   found = survey(part, [:z, :y, :x], Limits { max_inserts: 0 })
   expect found.tried.map(plan => plan.mold.filling()) == [2, 3, 1]
   expect found.chosen().axis == :x
@@ -115,16 +99,13 @@ test "a limit is spent on the largest inserts, even those found late" {
   slab = "####\n".repeat(4)
   groove = "....\n.##.\n.##.\n....\n"
   dimple = "####\n###.\n####\n####\n"
-  mold = plan_along(drawing.parse([slab, groove, slab, dimple, slab].join("\n")), :z, Limits {
-    max_inserts: 2,
-  }).mold
-
-  expect [cubes_of(mold, 2).size, cubes_of(mold, 3).size, mold.filling()] == [10, 2, 1]
+  text = [slab, groove, slab, dimple, slab].join("\n")
+  expect checked_inserts(text, Limits { max_inserts: 2 }) == ([(:right, 10), (:left, 2)], 1)
 }
 
 test "of two inserts that are as large, a limit keeps the earlier" {
   notched = "###\n\n.#.\n\n###\n"
-  expect inserts_of(notched) == [(:right, 1), (:left, 1)]
+  expect checked_inserts(notched) == ([(:right, 1), (:left, 1)], 0)
   mold = plan_along(drawing.parse(notched), :z, Limits { max_inserts: 1 }).mold
   expect mold.pulls[2..] == [:right]
   expect mold.cubes_to_fill() == [Point { x: 1, y: 1, z: 2 }]
@@ -195,9 +176,7 @@ test "with the same filling and inserts, fewer cores win over fewer trapped cube
 
 test "fewer inserts win over fewer cores" {
   // A core for the two pits in this groove would cut a half, if the mold opened along the groove.
-  groove = "###\n##.\n###\n"
-  pit = "###\n#..\n###\n"
-  part = drawing.parse([groove, pit, groove, pit, groove].join("\n"))
+  part = drawing.parse(samples.pitted_groove)
   found = survey(part, [:z, :y], Limits { max_cores: 4 })
   expect found.tried.map(plan => (plan.insert_count(), plan.core_count)) == [(2, 0), (0, 1)]
   expect found.chosen().axis == :y
@@ -230,36 +209,31 @@ test "a larger part's cores and halves are the model's" (carving: Carving, axis:
   expect_the_model_agrees(carving.part(), axis, max_cores: 4)
 }
 
-// The size of each insert, and the count of cubes to fill, when the mold opens upward.
-fn sizes_and_filling(
-  text: Str,
-  min_size: InsertSize,
-  limit: InsertCount? = none,
-) -> (List<Int>, Int) {
-  part = drawing.parse(text)
-  plan = plan_along(part, :z, Limits { max_inserts: limit, min_insert_size: min_size })
-  expect_a_sound_plan(part, plan)
-  (List.filled_by(plan.insert_count(), at => cubes_of(plan.mold, at + 2).size), plan.mold.filling())
+fn three_pits_with(limits: Limits) -> (List<(Direction, Int)>, Int) {
+  checked_inserts(samples.three_pits, limits)
 }
 
 test "an insert below the least size is filled, and one of just that size is kept" {
-  expect sizes_and_filling(samples.three_pits, min_size: 1) == ([3, 2, 1], 0)
-  expect sizes_and_filling(samples.three_pits, min_size: 2) == ([3, 2], 1)
-  expect sizes_and_filling(samples.three_pits, min_size: 3) == ([3], 3)
-  expect sizes_and_filling(samples.three_pits, min_size: each(4, Int.max_value())) == ([], 6)
+  expect three_pits_with(Limits { min_insert_size: 1 })
+    == ([(:front, 3), (:back, 2), (:right, 1)], 0)
+  expect three_pits_with(Limits { min_insert_size: 2 }) == ([(:front, 3), (:back, 2)], 1)
+  expect three_pits_with(Limits { min_insert_size: 3 }) == ([(:front, 3)], 3)
+  expect three_pits_with(Limits { min_insert_size: each(4, Int.max_value()) }) == ([], 6)
 }
 
 test "a limit is never spent on an insert that's too small" {
-  expect sizes_and_filling(samples.three_pits, min_size: 2, limit: 3) == ([3, 2], 1)
-  expect sizes_and_filling(samples.three_pits, min_size: 2, limit: 1) == ([3], 3)
-  expect sizes_and_filling(samples.three_pits, min_size: 2, limit: 0) == ([], 6)
+  sized = Limits { min_insert_size: 2 }
+  expect three_pits_with(Limits { ..sized, max_inserts: 3 }) == ([(:front, 3), (:back, 2)], 1)
+  expect three_pits_with(Limits { ..sized, max_inserts: 1 }) == ([(:front, 3)], 3)
+  expect three_pits_with(Limits { ..sized, max_inserts: 0 }) == ([], 6)
 }
 
 test "the inserts behind one that's too small are filled with it" {
   pipe = samples.pipe_under("####.###.#.##")
-  limit: InsertCount? = each(none, 4)
-  expect sizes_and_filling(pipe, 1, limit) == ([2, 1, 3, 4], 0)
-  expect sizes_and_filling(pipe, 2, limit) == ([2], 8)
+  max_inserts: InsertCount? = each(none, 4)
+  expect checked_inserts(pipe, Limits { max_inserts })
+    == ([(:right, 2), (:right, 1), (:right, 3), (:right, 4)], 0)
+  expect checked_inserts(pipe, Limits { max_inserts, min_insert_size: 2 }) == ([(:right, 2)], 8)
 }
 
 fn expect_small_inserts_filled(part: Part, axis: Axis, max_cores: CoreCount, min_size: InsertSize) {
@@ -303,7 +277,9 @@ test "the inserts that are large enough keep their order, unless there's a limit
   groove = ".....\n.###.\n.###.\n.###.\n.....\n"
   pits = "#..##\n#####\n####.\n#####\n#####\n"
   text = [slab, groove, slab, pits, slab].join("\n")
-  expect sizes_and_filling(text, min_size: 1) == ([13, 2, 1, 3], 0)
-  expect sizes_and_filling(text, min_size: 2) == ([13, 2, 3], 1)
-  expect sizes_and_filling(text, min_size: 2, limit: 4) == ([13, 3, 2], 1)
+  expect checked_inserts(text) == ([(:right, 13), (:back, 2), (:right, 1), (:left, 3)], 0)
+  expect checked_inserts(text, Limits { min_insert_size: 2 })
+    == ([(:right, 13), (:back, 2), (:left, 3)], 1)
+  expect checked_inserts(text, Limits { max_inserts: 4, min_insert_size: 2 })
+    == ([(:right, 13), (:left, 3), (:back, 2)], 1)
 }

@@ -17,6 +17,14 @@ pub const cross_drilled =
 // A block with pits of three cubes in its front, two in its back and one in its right side.
 pub const three_pits = "#####\n#####\n#####\n\n#..##\n####.\n#...#\n\n#####\n#####\n#####\n"
 
+// A block with a deep pit in its right side, and a shallow one in its top.
+pub const deep_pit =
+  "####\n####\n####\n\n####\n##..\n####\n\n####\n####\n####\n\n####\n#.##\n####\n"
+
+// A block with an upright groove in its right side, and two pits in the groove.
+pub const pitted_groove =
+  "###\n##.\n###\n\n###\n#..\n###\n\n###\n##.\n###\n\n###\n#..\n###\n\n###\n##.\n###\n"
+
 // A stack of cubes with 27 gaps, which is one more than there are letters.
 pub const shelves = "#\n\n.\n\n".repeat(27) + "#\n"
 

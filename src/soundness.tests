@@ -1,4 +1,6 @@
 // Checks a plan against the rules that must always hold, in slow and plain ways.
+import ./drawing
+import ./limits { Limits }
 import ./mold { Mold }
 import ./parts { Part }
 import ./pieces { Piece, Pieces }
@@ -61,4 +63,15 @@ pub fn expect_true_counts(part: Part, plan: Plan) {
   trapped = part.bounds.cubes().filter(cube => is_trapped(part, cube, plan.axis))
   expect plan.trapped_cubes == trapped.size
   expect plan.gap_count == trapped.count(cube => part.at(cube.moved(plan.axis.plus, 1)))
+}
+
+// Checks the plan that opens upward, and returns the direction and the size of each of its inserts,
+// and its count of cubes to fill.
+pub fn checked_inserts(text: Str, limits: Limits = Limits {}) -> (List<(Direction, Int)>, Int) {
+  part = drawing.parse(text)
+  plan = plans.plan_along(part, :z, limits)
+  expect_a_sound_plan(part, plan)
+  if limits == Limits {} { expect_only_hidden_cubes_filled(part, plan.mold) }
+  inserts = pieces.by_kind(plan).inserts.map(insert => (insert.side, Int(insert.cubes.size)))
+  (inserts, plan.mold.filling())
 }
