@@ -1,5 +1,9 @@
+import ./core_model
 import ./drawing
-import ./samples
+import ./limits { Limits }
+import ./pieces
+import ./plans { plan_along }
+import ./samples { Carving, Scatter }
 
 fn trapped_in(part: Part) -> Grid<Bool> {
   var is_trapped = Grid.filled(part.bounds, false)
@@ -42,4 +46,18 @@ test "a side that offered nothing is tried again after another's core" {
   expect offer_from(mold, division, trapped_in(part), :left) is none
   add(edit mold, edit division, :z, 4)
   expect mold.pulls == [:right, :left]
+}
+
+fn expect_the_model_agrees(part: Part, axis: Axis, max_cores: CoreCount) {
+  plan = plan_along(part, axis, Limits { max_cores, max_inserts: 0 })
+  expect pieces.by_kind(plan) == core_model.cores_and_halves(part, axis, max_cores)
+}
+
+test "the cores and halves are the model's" (scatter: Scatter, axis: Axis) {
+  for max_cores in 0..=4 { expect_the_model_agrees(scatter.part(), axis, max_cores) }
+}
+
+test "a larger part's cores and halves are the model's" (carving: Carving, axis: Axis) {
+  set_time_limit(120s)
+  expect_the_model_agrees(carving.part(), axis, max_cores: 4)
 }

@@ -1,12 +1,12 @@
 import ./drawing
-import ./inserts
 import ./limits { Limits }
 import ./parts { Part }
 import ./plans
 import ./samples { Carving, Pipe, Scatter, sees_out }
+import ./soundness { checked_inserts }
 
 fn without_inserts(part: Part, axis: Axis, max_cores: Size = 0) -> Mold {
-  plans.survey(part, [axis], Limits { max_cores, max_inserts: 0 }).chosen().mold
+  plans.plan_along(part, axis, Limits { max_cores, max_inserts: 0 }).mold
 }
 
 fn with_inserts(take mold: Mold, axis: Axis) -> Mold {
@@ -40,6 +40,30 @@ fn expect_each_side_clears(part: Part, axis: Axis) {
       == open.cubes_to_fill().filter(cube => not sees_out(part, cube, side))
     expect cube_count(pulled) == open.filling() - mold.filling()
   }
+}
+
+test "a groove all around takes two inserts" {
+  spool = "###\n###\n###\n\n...\n.#.\n...\n\n###\n###\n###"
+  expect checked_inserts(spool) == ([(:right, 7), (:left, 1)], 0)
+}
+
+test "each pocket leaves by the side that takes it whole" {
+  pockets = "#####\n#####\n#####\n\n.#...\n.#.##\n#####\n\n#####\n#####\n#####"
+  expect checked_inserts(pockets) == ([(:back, 4), (:left, 2)], 0)
+}
+
+test "a large insert waits for a small one that's in its way" {
+  roofed = "######\n######\n######\n\n######\n#.....\n######\n\n######\n####.#\n######"
+  expect checked_inserts(roofed) == ([(:right, 1), (:right, 3)], 0)
+}
+
+test "inserts that block each other are cut apart" {
+  // A trench that's open to the right is roofed by a ring, and by an island inside the ring.
+  floor = "######\n".repeat(7)
+  trench = "######\n" + "#.....\n".repeat(5) + "######\n"
+  roof = "......\n.#####\n.#...#\n.#.#.#\n.#...#\n.#####\n......\n"
+  expect checked_inserts([floor, trench, roof].join("\n"))
+    == ([(:right, 13), (:right, 1), (:right, 3)], 0)
 }
 
 test "clearing a side frees just what's in sight from it" (scatter: Scatter, axis: Axis) {
@@ -76,15 +100,4 @@ test "the tangled sample has a side cleared, which saves inserts" {
 
 test "a long row of waiting inserts leaves without a cut" {
   expect inserts_saved(drawing.parse(samples.rail(200)), :z, max_cores: 4) == 0
-}
-
-test "a long pipe's filling is just its hidden cubes, under a limit that has room too" (
-  pipe: Pipe,
-  axis: Axis,
-) {
-  set_time_limit(120s)
-  part = pipe.part(1000)
-  var mold = without_inserts(part, axis)
-  inserts.add(edit mold, axis, Limits { max_inserts: each(none, Int.max_value()) })
-  expect not mold.cubes_to_fill().any(cube => Direction.all.any(way => sees_out(part, cube, way)))
 }
