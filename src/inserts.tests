@@ -22,9 +22,9 @@ test "a limit is spent on the largest inserts, even those found late" {
 test "of two inserts that are as large, a limit keeps the earlier" {
   notched = "###\n\n.#.\n\n###\n"
   expect checked_inserts(notched) == ([(:right, 1), (:left, 1)], 0)
-  mold = plan_along(drawing.parse(notched), :z, Limits { max_inserts: 1 }).mold
-  expect mold.pulls[2..] == [:right]
-  expect mold.cubes_to_fill() == [Point { x: 1, y: 1, z: 2 }]
+  plan = plan_along(drawing.parse(notched), :z, Limits { max_inserts: 1 })
+  expect pieces.by_kind(plan).inserts.map(insert => insert.side) == [:right]
+  expect plan.mold.cubes_to_fill() == [Point { x: 1, y: 1, z: 2 }]
 }
 
 test "each insert that's allowed saves filling, until none is left to save" (
