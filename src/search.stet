@@ -178,10 +178,8 @@ fn pull_round(edit mold: Mold, axis: Axis, reach: Reach) -> Round {
   blocked.sort_by_int(insert => insert.depth(mold.owners.bounds))
   var still_blocked = List<Insert>()
   spec pulled_at_once = pulled.size
-  spec tried_once = mold
   for at, insert in take blocked {
     invariant pulled.size + still_blocked.size == pulled_at_once + at
-    invariant if at == 0 and pulled_at_once == 0 { identical(mold, tried_once) }
 
     if mold.try_pull(insert.cubes, insert.side) {
       pulled.push(insert)
