@@ -23,10 +23,10 @@
 ### The drawing and the options
 
 - A drawing with no cubes is refused.
-- Of several mistakes, the first line with a wrong line end or a wrong character is reported, and on
-  that line, its first wrong line end if it has one. Columns count bytes, so `Å` is two.
-- Comment lines between two rows are refused with the number of the first. That goes before any
-  other mistake, except a wrong character or line end no later than the row that follows them.
+- The first mistake that's met is reported. Each line is checked for a wrong line end, then for a
+  wrong character, and then for comment lines between it and the row above, of which the first is
+  named. Uneven rows, uneven layers and no cubes come after all of those.
+- A mistake's column counts bytes, so `Å` is two.
 - A form feed is white space, so a comment that follows one is still a comment line. A vertical tab
   isn't white space.
 - An option's number is refused if it's above 2^63 - 1.
